@@ -1,0 +1,75 @@
+// Reads names, meanings and patterns, which are written the same way in a grammar and on the
+// command line.
+import scan { Scanner }
+import unicode
+import ./meanings { Meaning }
+import ./patterns { Core, Pattern }
+
+fn is_name_char(c: Char) -> Bool {
+  unicode.is_letter(c)
+    or unicode.is_digit(c)
+    or c is '-' | '_' | '\''
+    or unicode.category(c) is :nonspacing_mark | :spacing_mark
+}
+
+// `what` describes the name, for the message if there isn't one.
+pub fn read_name(edit input: Scanner, what: Str) -> Text {
+  _ = input.skip_to_token()
+  name = input.eat_chars_while(is_name_char)
+  if name.is_empty() { fail input.error("expected {what}") }
+  unicode.nfc(name)
+}
+
+// Returns the name with its question mark, or none if no variable comes next.
+pub fn read_variable(edit input: Scanner) -> Text? {
+  if not input.eat_token("?") { return none }
+  "?" + read_name(edit input, "a variable's name")
+}
+
+fn read_nested_pattern(edit input: Scanner) -> Pattern {
+  max_depth 1000  // This only keeps the stack from overflowing.
+
+  core = if read_variable(edit input) is some(name) {
+    Core.variable(name)
+  } else {
+    Core.concept(read_name(edit input, "a meaning"))
+  }
+
+  var pattern = Pattern { core }
+  if not input.eat_token("(") { return pattern }
+  loop {
+    role = read_name(edit input, "a role's name")
+    if pattern.roles.any(((had, _)) => had == role) {
+      fail input.error("the role {role} is given twice")
+    }
+
+    input.expect_token("=")
+    pattern.roles.push((role, read_nested_pattern(edit input)))
+    if input.eat_token(")") { return pattern }
+    if not input.eat_token(",") { fail input.error("expected a comma or a closing bracket") }
+  }
+}
+
+pub fn read_pattern(edit input: Scanner) -> Pattern {
+  read_nested_pattern(edit input) catch TooDeep {} {
+    fail input.error("the meaning is nested too deeply")
+  }
+}
+
+pub fn read_meaning(edit input: Scanner) -> Meaning {
+  _ = input.skip_to_token()
+  start = input.offset()
+  pattern = read_pattern(edit input)
+  if pattern.variables().first() is some(name) {
+    fail input.error_at(start, "only a word or a rule can have a variable, such as {name}")
+  }
+
+  pattern.fill(Map()) else panic("a pattern that was read has no role twice")
+}
+
+pub fn parse_meaning(text: Str) -> Meaning {
+  var input = scan.new(text)
+  meaning = read_meaning(edit input)
+  input.expect_end()
+  meaning
+}

@@ -1,0 +1,25 @@
+fn complaint(text: Str) -> Text {
+  _ = parse_meaning(text) catch e { return e.message }
+  "none"
+}
+
+test "a meaning prints with its roles in order" {
+  meaning = parse_meaning(" see( who = we(number=two, listener=included), tense=past )")
+  expect "{meaning}" == "see(tense=past, who=we(listener=included, number=two))"
+  expect parse_meaning("{meaning}") == meaning
+}
+
+test "long vowels count in a meaning's names too" {
+  expect parse_meaning("ba\u{304}la") == parse_meaning("bāla")
+  expect parse_meaning("bala") != parse_meaning("bāla")
+}
+
+test "a badly written meaning is refused" {
+  expect complaint("") == "expected a meaning"
+  expect complaint("see()") == "expected a role's name"
+  expect complaint("see(who=me") == "expected a comma or a closing bracket"
+  expect complaint("see(who=me, who=you)") == "the role who is given twice"
+  expect complaint("see(who=?who)") == "only a word or a rule can have a variable, such as ?who"
+  expect complaint("a(b=".repeat(5000)) == "the meaning is nested too deeply"
+  expect parse_meaning("see you") fails _
+}
