@@ -6,6 +6,7 @@ import ./grammars { Grammar, Mistake }
 import ./notation { read_name, read_pattern, read_variable }
 import ./patterns { Pattern }
 import ./rules { Item, Part, Rule, Spelling }
+import ./soundness
 import ./words
 
 type Reader {
@@ -31,6 +32,7 @@ pub fn parse(file: Str) -> Grammar fails Mistake {
     reader.read_statement() catch e { fail Mistake { line: e.line, message: e.message } }
   }
 
+  soundness.check(reader.rules)
   Grammar(reader.rules)
 }
 
