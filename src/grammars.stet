@@ -7,6 +7,29 @@ pub const sentence = "Sentence"
 // Something that the teachers have to mend in their file.
 pub data Mistake { line: Int, message: Text }
 
-pub type Grammar { pub readonly rules: List<Rule> }
+// The maps hold positions in `rules`, so that a large vocabulary is never searched.
+pub type Grammar {
+  pub readonly rules: List<Rule>,
+  by_first_word: Map<Text, List<Size>> = Map(),
+  by_first_category: Map<Text, List<Size>> = Map(),
+}
 
-pub fn Grammar.new(take rules: List<Rule>) -> Grammar { Grammar { rules } }
+pub fn Grammar.new(take rules: List<Rule>) -> Grammar {
+  var grammar = Grammar { rules }
+  for index, rule in grammar.rules {
+    match rule.items[0] {
+      :spelling(spelling) => grammar.by_first_word.get_or_insert(spelling.keys[0], []).push(index)
+      :part(part) => grammar.by_first_category.get_or_insert(part.category, []).push(index)
+    }
+  }
+
+  grammar
+}
+
+pub fn Grammar.rules_starting_with_word(self, key: Str) -> List<Size> {
+  @by_first_word.get(key) else []
+}
+
+pub fn Grammar.rules_starting_with_category(self, category: Str) -> List<Size> {
+  @by_first_category.get(category) else []
+}

@@ -1,6 +1,7 @@
 // One rule of a grammar. A word is a rule too, whose only item is its spelling.
-import ./features { Choice }
-import ./patterns { Pattern }
+import ./features { Choice, Features }
+import ./meanings { Meaning }
+import ./patterns { Bindings, Pattern }
 
 // Quoted text, which may be several words. It's printed as `text`, and matched by `keys`.
 pub data Spelling { text: Text, keys: List<Text> } where not keys.is_empty()
@@ -24,4 +25,40 @@ pub data Rule {
 
 pub fn Rule.parts(self) -> List<Part> {
   @items.filter_map(item => if item is :part(part) { copy part } else { none })
+}
+
+// The values that a rule's slots can still have, partway through its parts.
+pub type Agreement = List<Choice>
+
+// Returns none if a phrase with these features can't be this part.
+pub fn Part.agree(self, take agreement: Agreement, features: [Choice]) -> Agreement? {
+  for slot in @slots {
+    if not agreement[slot].narrow(features) { return none }
+  }
+
+  agreement
+}
+
+pub fn Rule.phrase_features(self, agreement: [Choice]) -> Features {
+  @phrase_slots.map(slot => copy agreement[slot])
+}
+
+// One way of applying a rule, as far as it has got.
+pub data Attempt { agreement: Agreement, bindings: Bindings }
+
+// A meaning has just one value for a feature, so this starts an attempt for each combination of
+// the values that go into it. That's why a word that's "two or many" has two readings.
+pub fn Rule.first_attempts(self) -> List<Attempt> {
+  var attempts: List<Attempt> = [Attempt { agreement: @slots, bindings: Map() }]
+  for variable in @meaning?.variables() else [] {
+    slot = @slots_by_variable.get(variable) else continue
+    attempts = attempts.flat_map(attempt => @slots[slot].values.map(value => {
+      var settled = attempt
+      settled.agreement[slot].values = [value]
+      settled.bindings[variable] = Meaning(value)
+      settled
+    }))
+  }
+
+  attempts
 }

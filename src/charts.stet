@@ -1,0 +1,100 @@
+// Finds every way that the rules fit a list of words, going by categories alone. Features and
+// meanings are worked out from the chart afterward, so one chart gives both readings and clashes.
+import ./grammars { Grammar, sentence }
+
+// A phrase that covers the words from `start` up to `end`.
+pub data Span { category: Text, start: Size, end: Size }
+
+// One way to build a span. `rule` is a position in the grammar, and has a span for each of its
+// parts.
+pub data Build { rule: Size, parts: List<Span> }
+
+pub type Chart {
+  word_count: Size,
+  builds: Map<Span, List<Build>> = Map(),
+  ends: Map<(Size, Text), List<Size>> = Map(),  // by a span's start and category
+  untried: List<Span> = [],  // Spans that haven't yet been tried as the first part of a rule.
+}
+
+// No phrase is empty, so working from the last word back means that all the phrases which could
+// follow a rule's first item have already been found.
+pub fn Chart.new(grammar: Grammar, keys: [Text]) -> Chart {
+  var chart = Chart { word_count: keys.size }
+  for start in reverse 0..keys.size {
+    for rule in grammar.rules_starting_with_word(keys[start]) {
+      chart.complete(grammar, keys, Progress { rule, start, end: start, items_done: 0, parts: [] })
+    }
+
+    while chart.untried.pop() is some(first) {
+      for rule in grammar.rules_starting_with_category(first.category) {
+        progress = Progress { rule, start, end: first.end, items_done: 1, parts: [first] }
+        chart.complete(grammar, keys, progress)
+      }
+    }
+  }
+
+  chart
+}
+
+// A rule whose first few items cover the words from `start` up to `end`.
+type Progress { rule: Size, start: Size, end: Size, items_done: Size, parts: List<Span> }
+
+fn Progress.past(self, end: Size) -> Progress {
+  Progress { ..self, end, items_done: @items_done + 1 }
+}
+
+// Adds a build for each way that the rest of the rule fits.
+fn Chart.complete(edit self, grammar: Grammar, keys: [Text], take progress: Progress) {
+  rule = grammar.rules[progress.rule]
+  at = progress.end
+  item = rule.items.get(progress.items_done) else {
+    span = Span { category: rule.category, start: progress.start, end: at }
+    return @add(span, Build { rule: progress.rule, parts: progress.parts })
+  }
+
+  match item {
+    :spelling(spelling) => if keys[at..].first_items(spelling.keys.size) == spelling.keys {
+      @complete(grammar, keys, progress.past(at + spelling.keys.size))
+    }
+    :part(part) => for end in copy (@ends.get((at, copy part.category)) else []) {
+      var next = progress.past(end)
+      next.parts.push(Span { category: part.category, start: at, end })
+      @complete(grammar, keys, next)
+    }
+  }
+}
+
+fn Chart.add(edit self, span: Span, take build: Build) {
+  if not @builds.has(span) {
+    @ends.get_or_insert((span.start, copy span.category), []).push(span.end)
+    @untried.push(span)
+  }
+
+  @builds.get_or_insert(span, []).push(build)
+}
+
+// Returns none if the words don't make a sentence.
+pub fn Chart.whole_sentence(self) -> Span? {
+  span = Span { category: sentence, start: 0, end: @word_count }
+  if @builds.has(span) { span } else { none }
+}
+
+pub fn Chart.builds_of(self, span: Span) -> [Build] {
+  @builds.get(span) else panic("every span comes from the chart")
+}
+
+// Lists `top` and all the spans that it's built from, each after its own parts.
+pub fn Chart.spans_within(self, top: Span) -> List<Span> {
+  var spans = Set<Span>()
+  @collect(top, edit spans)
+  spans.keys()
+}
+
+fn Chart.collect(self, span: Span, edit spans: Set<Span>) {
+  if spans.has(span) { return }
+  for build in @builds_of(span) {
+    for part in build.parts { @collect(part, edit spans) }
+  }
+
+  spans.add(span)
+}
