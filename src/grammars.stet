@@ -12,6 +12,7 @@ pub type Grammar {
   pub readonly rules: List<Rule>,
   by_first_word: Map<Text, List<Size>> = Map(),
   by_first_category: Map<Text, List<Size>> = Map(),
+  by_result: Map<(Text, Text?), List<Size>> = Map(),  // by category, and the concept if it's fixed
 }
 
 pub fn Grammar.new(take rules: List<Rule>) -> Grammar {
@@ -21,6 +22,9 @@ pub fn Grammar.new(take rules: List<Rule>) -> Grammar {
       :spelling(spelling) => grammar.by_first_word.get_or_insert(spelling.keys[0], []).push(index)
       :part(part) => grammar.by_first_category.get_or_insert(part.category, []).push(index)
     }
+
+    concept: Text? = if rule.meaning?.core is some(:concept(name)) { name } else { none }
+    grammar.by_result.get_or_insert((copy rule.category, concept), []).push(index)
   }
 
   grammar
@@ -32,4 +36,14 @@ pub fn Grammar.rules_starting_with_word(self, key: Str) -> List<Size> {
 
 pub fn Grammar.rules_starting_with_category(self, category: Str) -> List<Size> {
   @by_first_category.get(category) else []
+}
+
+// The rules that might make a phrase of this category and concept, in the order of the file.
+pub fn Grammar.rules_making(self, category: Str, concept: Text?) -> List<Size> {
+  var found: List<Size> = @by_result.get((Text(category), none)) else []
+  if concept is not none {
+    found.extend(@by_result.get((Text(category), concept)) else [])
+  }
+
+  found.sorted()
 }

@@ -4,10 +4,13 @@ import io
 import system
 import ./grammar_file
 import ./grammars { Grammar }
+import ./notation
+import ./sentences
 
 // Makes practice sentences from meanings, and reads learners' replies, with one grammar.
 type Command =
-  | check(grammar: cli.File)  // look for mistakes in a grammar
+  | make(grammar: cli.File, meaning: Text)  // print every sentence that has a meaning
+  | check(grammar: cli.File)                // look for mistakes in a grammar
 
 Command is cli.Cli
 
@@ -21,6 +24,21 @@ fn load(file: cli.File) -> Grammar {
   }
 }
 
+fn make(grammar: Grammar, meaning_text: Str) -> u8 {
+  meaning = notation.parse_meaning(meaning_text) catch e {
+    fail Failure { message: "the meaning, column {e.column}: {e.message}" }
+  }
+
+  made = sentences.for_meaning(grammar, meaning)
+  if made.is_empty() {
+    io.print_error("The grammar has no sentence for {meaning}.")
+    return 1
+  }
+
+  for sentence in made { Console.print(sentence) }
+  0
+}
+
 fn check(grammar: Grammar) -> u8 {
   Console.print("The grammar has {grammar.rules.size} words and rules.")
   0
@@ -28,6 +46,7 @@ fn check(grammar: Grammar) -> u8 {
 
 fn run(command: Command) -> u8 {
   match command {
+    :make(file, meaning) => make(load(file), meaning)
     :check(file) => check(load(file))
   }
 }

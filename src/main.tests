@@ -1,11 +1,16 @@
 // These tests run the real main on a simulated machine.
 import server/scenarios { CommandResult, run_command }
+import ./samples
 
 fn with_tool(scene: fn()) {
   scenarios.run(
     main,
     autostart: false,
-    files: [("tiny", `word "zu" Sentence means yes`), ("broken", "\nword zu")],
+    files: [
+      ("demo", samples.demo_text),
+      ("tiny", `word "zu" Sentence means yes`),
+      ("broken", "\nword zu"),
+    ],
     scene,
   )
 }
@@ -21,5 +26,19 @@ test "check loads a grammar, or says why it can't" with scenarios {
     expect run_command("check absent") == refusal(`"absent": no such file or folder`)
     expect run_command("check broken")
       == refusal(`broken, line 2: expected some words in straight "quotes"`)
+  })
+}
+
+test "make prints the sentences for a meaning" with scenarios {
+  with_tool(() => {
+    expect run_command("make demo 'sleep(tense=past, who=we(number=two, listener=excluded))'")
+      == CommandResult { stdout: "zu lūmo dāvi\n" }
+    expect run_command("make demo 'sleep(tense=past)'") == CommandResult {
+      exit_code: 1,
+      stderr: "The grammar has no sentence for sleep(tense=past).\n",
+    }
+
+    expect run_command("make demo 'sleep(tense='")
+      == refusal("the meaning, column 13: expected a meaning")
   })
 }

@@ -1,0 +1,96 @@
+// Runs the grammar forward, from a meaning to every sentence that has it.
+import ./features { Features }
+import ./grammars { Grammar }
+import ./meanings { Meaning }
+import ./patterns { Bindings }
+import ./readings
+import ./rules { Agreement, Rule }
+
+type Goal { category: Text, meaning: Meaning? }
+type Phrase { features: Features, text: Text }
+
+// A rule's first few items, put into words.
+type Draft { agreement: Agreement, pieces: List<Text> }
+
+type Maker { grammar: read Grammar, made: Map<Goal, List<Phrase>> = Map() }
+
+// Returns each sentence once, spelled as the teachers wrote its words.
+pub fn for_meaning(grammar: Grammar, meaning: Meaning) -> List<Text> {
+  // Every sentence reads back to the meaning that it came from.
+  claim every sentence in result { readings.of_text(grammar, sentence).has(meaning) }
+
+  var maker = Maker { grammar }
+  phrases = maker.phrases_for(Goal { category: grammars.sentence, meaning })
+  made = Set.of(phrases.map(phrase => copy phrase.text)).keys()
+  for sentence in made {
+    if not readings.of_text(grammar, sentence).has(meaning) {
+      panic("a sentence doesn't read back to its meaning")
+    }
+  }
+
+  made
+}
+
+fn Maker.phrases_for(edit self, goal: Goal) -> List<Phrase> {
+  if @made.get(goal) is some(known) { return known }
+  var found = Set<Phrase>()
+  grammar = @grammar
+  for index in grammar.rules_making(goal.category, goal.meaning?.concept) {
+    rule = grammar.rules[index]
+    bindings = bindings_for(rule, goal.meaning) else continue
+    for draft in @drafts_for(rule, bindings) {
+      found.add(Phrase {
+        features: rule.phrase_features(draft.agreement),
+        text: draft.pieces.join(" "),
+      })
+    }
+  }
+
+  @made[goal] = found.keys()
+  found.keys()
+}
+
+// Returns none if the rule can't have this meaning.
+fn bindings_for(rule: Rule, meaning: Meaning?) -> Bindings? {
+  pattern = rule.meaning else return Map<Text, Meaning>()
+  pattern.take_apart(meaning else panic("a category's rules all have meanings, or none do"))
+}
+
+// Fixes each feature that's part of the meaning. Returns none if the rule doesn't allow its value.
+fn first_agreement(rule: Rule, bindings: Bindings) -> Agreement? {
+  var agreement = rule.slots
+  for variable, slot in rule.slots_by_variable {
+    value = bindings.get(variable) else continue
+    if not value.roles.is_empty() or not agreement[slot].values.has(value.concept) { return none }
+    agreement[slot].values = [value.concept]
+  }
+
+  agreement
+}
+
+fn Maker.drafts_for(edit self, rule: Rule, bindings: Bindings) -> List<Draft> {
+  agreement = first_agreement(rule, bindings) else return []
+  var drafts: List<Draft> = [Draft { agreement, pieces: [] }]
+  for item in rule.items {
+    match item {
+      :spelling(spelling) => for edit draft in drafts { draft.pieces.push(spelling.text) }
+      :part(part) => {
+        meaning = part.variable.map(variable => {
+          copy (bindings.get(variable) else panic("a part's variable is in the rule's meaning"))
+        })
+
+        candidates = @phrases_for(Goal { category: part.category, meaning })
+        drafts = drafts.flat_map(draft => candidates.filter_map(phrase => {
+          Draft {
+            agreement: try part.agree(copy draft.agreement, phrase.features),
+            pieces: draft.pieces + [copy phrase.text],
+          }
+        }))
+      }
+    }
+
+    if drafts.is_empty() { break }
+  }
+
+  drafts
+}

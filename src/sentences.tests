@@ -1,0 +1,44 @@
+import ./grammar_file
+import ./notation { parse_meaning }
+import ./samples
+
+fn make_demo(meaning: Str) -> List<Text> { for_meaning(samples.demo(), parse_meaning(meaning)) }
+
+test "the pronoun depends on the number, and on whether the listener is included" {
+  (we, pronoun) = each(
+    ("number=two, listener=included", "zāvi"),
+    ("number=two, listener=excluded", "dāvi"),
+    ("number=many, listener=included", "zāvo"),
+    ("number=many, listener=excluded", "dāvo"),
+  )
+  expect make_demo("sing(tense=present, who=we({we}))") == ["vel sa dāsi {pronoun}"]
+}
+
+test "the article and the noun agree, even across other words" {
+  expect make_demo("sing(tense=past, who=child(number=one, quality=big))")
+    == ["zu dāsi sel fim dōl"]
+  expect make_demo("sing(tense=past, who=child(number=two, quality=big, owner=me(number=one)))")
+    == ["zu dāsi sōl fīm dōl za vi"]
+}
+
+test "there's no sentence unless the grammar can say all of the meaning, and no more" {
+  meaning = each(
+    "sing(who=me(number=one))",
+    "sing(tense=past, who=me(number=two))",
+    "sing(tense=past(by=far), who=me(number=one))",
+    "sing(tense=past, who=me(number=one), what=me(number=one))",
+    "fly(tense=past, who=me(number=one))",
+  )
+  expect make_demo(meaning).is_empty()
+}
+
+test "every way of saying it is made once, as it was spelled" {
+  grammar = grammar_file.parse("""
+    word "Zu" Call means hello
+    word "ba\u{304}" Call means hello
+    word "Zu" Call means hello
+    rule Sentence = ?x:Call means ?x
+    rule Sentence = ?x:Call "lo!" means ?x
+    """)
+  expect for_meaning(grammar, Meaning("hello")) == ["Zu", "ba\u{304}", "Zu lo!", "ba\u{304} lo!"]
+}
