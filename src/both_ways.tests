@@ -1,0 +1,54 @@
+// Compares both directions with the plain model, on grammars that are made up at random.
+import random
+import ./grammar_file
+import ./grammars { Grammar }
+import ./meanings { Meaning }
+import ./model { Facts, Toy }
+import ./readings
+import ./sentences
+
+fn accepted_grammar(seed: Int) -> (Toy, Grammar) {
+  var rng = random.new(seed)
+  loop {
+    toy = Toy.random(edit rng)
+    grammar = grammar_file.parse(toy.written()) catch _ { continue }
+    return (toy, grammar)
+  }
+}
+
+fn facts_of(meaning: Meaning, path: Str = "") -> Facts {
+  var facts: Facts = [(Text(path), meaning.concept)]
+  for role in meaning.roles { facts.append(facts_of(role.filler, "{path}/{role.name}")) }
+  facts.sorted()
+}
+
+// Returns how many pairs of a sentence and a meaning were compared.
+fn compare_with_model(seed: Int) -> Int {
+  (toy, grammar) = accepted_grammar(seed)
+  expected = toy.sentences()
+  var read = List<(Text, Facts)>(), meanings = Set<Meaning>()
+  for text in model.all_short_texts() {
+    for meaning in readings.of_text(grammar, text) {
+      read.push((text, facts_of(meaning)))
+      meanings.add(meaning)
+    }
+  }
+
+  expect read.sorted() == expected.keys().sorted()
+
+  var made = List<(Text, Facts)>()
+  for meaning in meanings {
+    for text in sentences.for_meaning(grammar, meaning) {
+      if text.words().count() <= model.max_words { made.push((text, facts_of(meaning))) }
+    }
+  }
+
+  expect made.sorted() == expected.keys().sorted()
+  expected.size
+}
+
+test "both directions find just what the model does" {
+  set_time_limit(120s)
+  sizes = List.filled_by(50, seed => compare_with_model(seed))
+  expect sizes.count(size => size > 1) > 25  // Empty languages would show nothing.
+}
