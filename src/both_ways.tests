@@ -1,11 +1,13 @@
 // Compares both directions with the plain model, on grammars that are made up at random.
 import random
+import ./clashes
 import ./grammar_file
 import ./grammars { Grammar }
 import ./meanings { Meaning }
 import ./model { Facts, Toy }
 import ./readings
 import ./sentences
+import ./words
 
 fn accepted_grammar(seed: Int) -> (Toy, Grammar) {
   var rng = random.new(seed)
@@ -51,4 +53,21 @@ test "both directions find just what the model does" {
   set_time_limit(120s)
   sizes = List.filled_by(50, seed => compare_with_model(seed))
   expect sizes.count(size => size > 1) > 25  // Empty languages would show nothing.
+}
+
+test "features clash just when they're all that keeps the words from fitting" {
+  set_time_limit(120s)
+  var clash_count = 0
+  for seed in 100..130 {
+    (toy, grammar) = accepted_grammar(seed)
+    agreeing = toy.without_meanings().texts()
+    shaped = toy.without_meanings().without_features().texts()
+    for text in model.all_short_texts() {
+      has_clash = not clashes.fewest(grammar, words.keys(text)).is_empty()
+      expect has_clash == (shaped.has(text) and not agreeing.has(text))
+      if has_clash { clash_count += 1 }
+    }
+  }
+
+  expect clash_count > 50
 }

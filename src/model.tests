@@ -207,3 +207,21 @@ pub fn all_short_texts() -> List<Text> {
 
   all
 }
+
+pub fn Toy.texts(self) -> Set<Text> { Set.of(@sentences().map(pair => copy pair.0)) }
+
+pub fn Toy.without_meanings(self) -> Toy {
+  Toy { rules: @rules.map(rule => ToyRule { ..rule, sources: [] }) }
+}
+
+pub fn Toy.without_features(self) -> Toy {
+  var toy = self
+  for edit rule in toy.rules {
+    rule.result.terms = [:unstated, :unstated]
+    for edit piece in rule.pieces {
+      if edit piece is :phrase(symbol) { symbol.terms = [:unstated, :unstated] }
+    }
+  }
+
+  toy
+}
