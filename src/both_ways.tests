@@ -51,14 +51,14 @@ fn compare_with_model(seed: Int) -> Int {
 
 test "both directions find just what the model does" {
   set_time_limit(120s)
-  sizes = List.filled_by(50, seed => compare_with_model(seed))
-  expect sizes.count(size => size > 1) > 25  // Empty languages would show nothing.
+  sizes = List.filled_by(150, seed => compare_with_model(seed))
+  expect sizes.count(size => size > 1) > 75  // Empty languages would show nothing.
 }
 
 test "features clash just when they're all that keeps the words from fitting" {
   set_time_limit(120s)
   var clash_count = 0
-  for seed in 100..130 {
+  for seed in 0..150 {
     (toy, grammar) = accepted_grammar(seed)
     agreeing = toy.without_meanings().texts()
     shaped = toy.without_meanings().without_features().texts()
@@ -69,5 +69,5 @@ test "features clash just when they're all that keeps the words from fitting" {
     }
   }
 
-  expect clash_count > 50
+  expect clash_count > 250
 }
