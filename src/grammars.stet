@@ -10,6 +10,7 @@ pub data Mistake { line: Int, message: Text }
 // The maps hold positions in `rules`, so that a large vocabulary is never searched.
 pub type Grammar {
   pub readonly rules: List<Rule>,
+  vocabulary: Set<Text> = Set(),  // the key of every word
   by_first_word: Map<Text, List<Size>> = Map(),
   by_first_category: Map<Text, List<Size>> = Map(),
   by_result: Map<(Text, Text?), List<Size>> = Map(),  // by category, and the concept if it's fixed
@@ -18,6 +19,10 @@ pub type Grammar {
 pub fn Grammar.new(take rules: List<Rule>) -> Grammar {
   var grammar = Grammar { rules }
   for index, rule in grammar.rules {
+    for item in rule.items {
+      if item is :spelling(spelling) { grammar.vocabulary.extend(spelling.keys) }
+    }
+
     match rule.items[0] {
       :spelling(spelling) => grammar.by_first_word.get_or_insert(spelling.keys[0], []).push(index)
       :part(part) => grammar.by_first_category.get_or_insert(part.category, []).push(index)
@@ -29,6 +34,8 @@ pub fn Grammar.new(take rules: List<Rule>) -> Grammar {
 
   grammar
 }
+
+pub fn Grammar.has_word(self, key: Str) -> Bool { @vocabulary.has(key) }
 
 pub fn Grammar.rules_starting_with_word(self, key: Str) -> List<Size> {
   @by_first_word.get(key) else []

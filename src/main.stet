@@ -1,18 +1,23 @@
 // The bothways command. This is the only module that reads files or prints.
 import cli
 import io
+import printf
 import system
 import ./grammar_file
 import ./grammars { Grammar }
 import ./notation
+import ./replies
 import ./sentences
 
 // Makes practice sentences from meanings, and reads learners' replies, with one grammar.
 type Command =
   | make(grammar: cli.File, meaning: Text)  // print every sentence that has a meaning
+  | read(grammar: cli.File, reply: Reply)   // show what a reply means, or what clashed
   | check(grammar: cli.File)                // look for mistakes in a grammar
 
 Command is cli.Cli
+
+type Reply = List<Text> where it.size > 0
 
 // Stops a command, with a message for the user.
 type Failure { message: Text }
@@ -22,6 +27,11 @@ fn load(file: cli.File) -> Grammar {
   grammar_file.parse(text) catch e {
     fail Failure { message: "{file.text()}, line {e.line}: {e.message}" }
   }
+}
+
+// Replies come from learners, so nothing in them may reach the terminal as a control code.
+fn show(lines: [Text]) {
+  for line in lines { Console.print(printf.replace_control_chars(line)) }
 }
 
 fn make(grammar: Grammar, meaning_text: Str) -> u8 {
@@ -35,8 +45,14 @@ fn make(grammar: Grammar, meaning_text: Str) -> u8 {
     return 1
   }
 
-  for sentence in made { Console.print(sentence) }
+  show(made)
   0
+}
+
+fn read_reply(grammar: Grammar, reply: Str) -> u8 {
+  verdict = replies.interpret(grammar, reply)
+  show(replies.describe(verdict, reply))
+  if verdict is :understood(_) { 0 } else { 1 }
 }
 
 fn check(grammar: Grammar) -> u8 {
@@ -47,6 +63,7 @@ fn check(grammar: Grammar) -> u8 {
 fn run(command: Command) -> u8 {
   match command {
     :make(file, meaning) => make(load(file), meaning)
+    :read(file, reply) => read_reply(load(file), reply.join(" "))
     :check(file) => check(load(file))
   }
 }

@@ -1,0 +1,58 @@
+import ./grammar_file
+import ./samples
+
+fn answer(reply: Str) -> List<Text> { describe(interpret(samples.demo(), reply), reply) }
+
+test "all readings are shown" {
+  expect answer("zu dāsi sōl bāla") == [
+    "Understood in 2 ways:",
+    "  sing(tense=past, who=bird(number=many))",
+    "  sing(tense=past, who=bird(number=two))",
+  ]
+}
+
+test "a clash names the feature, both values and the learner's own words" {
+  expect answer("Zu dāsi Sel FĪM dōl.") == [
+    "Unrecognized as it stands. In the closest fit, these features clash:",
+    `  number: "Sel" calls for one, but "FĪM dōl" is two or many`,
+  ]
+}
+
+test "a clash with a rule names its line" {
+  grammar = grammar_file.parse("""
+    feature tense: past, future
+    word "bo" Tense[tense=future]
+    rule Sentence = Tense[tense=past] "lūmo" means slept
+    """)
+  expect describe(interpret(grammar, "bo lūmo"), "bo lūmo")[1]
+    == `  tense: the rule on line 3 calls for past, but "bo" is future`
+}
+
+test "a word without its long mark isn't the word" {
+  expect answer("zu Lumo vi lumo zavi") == [
+    "Unrecognized: this grammar doesn't cover the reply, so it can't judge it.",
+    `  Not in the grammar: "Lumo", "zavi"`,
+  ]
+}
+
+test "known words in an unknown order are just unrecognized" {
+  expect answer(each("vi lūmo zu", "vel", "?"))
+    == ["Unrecognized: this grammar doesn't cover the reply, so it can't judge it."]
+}
+
+table DemoWord | text: Str {
+  past         | "zu"
+  sing         | "dāsi"
+  see          | "fēlu"
+  one          | "sel"
+  several      | "sōl"
+  child        | "fim"
+  me           | "vi"
+  unknown      | "blee"
+}
+
+test "no reply is called wrong" (reply: List<DemoWord>) {
+  said = answer(reply.map(word => word.text).join(" ")).join("\n").lower_ascii()
+  expect said.starts_with("understood") or said.starts_with("unrecognized")
+  expect not ["wrong", "incorrect", "mistake", "error", "invalid"].any(word => said.contains(word))
+}
