@@ -5,6 +5,8 @@ feature number: one, two, many
 feature listener: included, excluded
 feature object: yes, no
 
+lesson actions
+
 word "zu"     Tense[tense=past]
 word "vel sa" Tense[tense=present]
 word "bo"     Tense[tense=future]
@@ -27,6 +29,8 @@ rule NounPhrase = Article[number=?n] ?noun:Noun[number=?n]
 rule Sentence = Tense[tense=?t] ?action:Verb[object=no] ?who:NounPhrase
   means ?action(tense=?t, who=?who)
 
+lesson pronouns
+
 word "vi"   Pronoun[number=one] means me
 word "zāvi" We[number=two, listener=included]
 word "dāvi" We[number=two, listener=excluded]
@@ -39,11 +43,15 @@ word "lōvo" Pronoun[number=many] means you
 rule NounPhrase = ?person:Pronoun[number=?n] means ?person(number=?n)
 rule NounPhrase = We[number=?n, listener=?l] means we(number=?n, listener=?l)
 
+lesson objects
+
 word "fēlu" Verb[object=yes] means see
 word "sibo" Verb[object=yes] means follow
 
 rule Sentence = Tense[tense=?t] ?action:Verb[object=yes] ?who:NounPhrase "di" ?what:NounPhrase
   means ?action(tense=?t, who=?who, what=?what)
+
+lesson describing
 
 word "dōl" Quality means big
 word "sis" Quality means small

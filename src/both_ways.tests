@@ -38,14 +38,17 @@ fn compare_with_model(seed: Int) -> Int {
 
   expect read.sorted() == expected.keys().sorted()
 
-  var made = List<(Text, Facts)>()
-  for meaning in meanings {
-    for text in sentences.for_meaning(grammar, meaning) {
-      if text.words().count() <= model.max_words { made.push((text, facts_of(meaning))) }
+  for last_lesson in [grammar.lessons.size - 2, grammar.lessons.size] {
+    var made = List<(Text, Facts)>()
+    for meaning in meanings {
+      for text in sentences.for_meaning(grammar, meaning, last_lesson) {
+        if text.words().count() <= model.max_words { made.push((text, facts_of(meaning))) }
+      }
     }
+
+    expect made.sorted() == toy.up_to_lesson(last_lesson).sentences().keys().sorted()
   }
 
-  expect made.sorted() == expected.keys().sorted()
   expected.size
 }
 

@@ -2,7 +2,7 @@
 import scan { Scanner }
 import unicode
 import ./features { Choice, common_values }
-import ./grammars { Grammar, Mistake }
+import ./grammars { Grammar, Lesson, Mistake }
 import ./notation { read_name, read_pattern, read_variable }
 import ./patterns { Pattern }
 import ./rules { Item, Part, Rule, Spelling }
@@ -14,6 +14,7 @@ type Reader {
   lines: scan.LineIndex,
   values_by_feature: Map<Text, List<Text>> = Map(),
   rules: List<Rule> = [],
+  lessons: List<Lesson> = [],
 }
 
 // The slots of the rule that's being read.
@@ -33,7 +34,7 @@ pub fn parse(file: Str) -> Grammar fails Mistake {
   }
 
   soundness.check(reader.rules)
-  Grammar(reader.rules)
+  Grammar(reader.rules, reader.lessons)
 }
 
 fn Reader.read_statement(edit self) {
@@ -41,9 +42,10 @@ fn Reader.read_statement(edit self) {
   line = @lines.line_at(start)
   match @input.eat_word(keyword_letters) {
     "feature" => @read_feature()
+    "lesson" => @read_lesson()
     "word" => @read_word(line)
     "rule" => @read_rule(line)
-    else => fail @input.error_at(start, "expected feature, word or rule")
+    else => fail @input.error_at(start, "expected feature, lesson, word or rule")
   }
 }
 
@@ -64,6 +66,16 @@ fn Reader.read_feature(edit self) {
   }
 
   @values_by_feature[feature] = values
+}
+
+// lesson pronouns
+fn Reader.read_lesson(edit self) {
+  name = read_name(edit @input, "a lesson's name")
+  if @lessons.any(lesson => lesson.name == name) {
+    fail @input.error("there's already a lesson called {name}")
+  }
+
+  @lessons.push(Lesson { name })
 }
 
 // word "fīm" Noun[number=two|many] means child
@@ -101,6 +113,7 @@ fn Reader.finish_rule(
   meaning: Pattern? = if has_meaning { read_pattern(edit @input) } else { none }
   @rules.push(Rule {
     line,
+    lesson: @lessons.size,
     category,
     items,
     meaning,

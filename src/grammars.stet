@@ -1,4 +1,5 @@
 // The teachers' words and rules.
+import unicode
 import ./rules { Rule }
 
 // The category of whole sentences.
@@ -7,17 +8,20 @@ pub const sentence = "Sentence"
 // Something that the teachers have to mend in their file.
 pub data Mistake { line: Int, message: Text }
 
+pub data Lesson { name: Text }
+
 // The maps hold positions in `rules`, so that a large vocabulary is never searched.
 pub type Grammar {
   pub readonly rules: List<Rule>,
+  pub readonly lessons: List<Lesson>,
   vocabulary: Set<Text> = Set(),  // the key of every word
   by_first_word: Map<Text, List<Size>> = Map(),
   by_first_category: Map<Text, List<Size>> = Map(),
   by_result: Map<(Text, Text?), List<Size>> = Map(),  // by category, and the concept if it's fixed
 }
 
-pub fn Grammar.new(take rules: List<Rule>) -> Grammar {
-  var grammar = Grammar { rules }
+pub fn Grammar.new(take rules: List<Rule>, take lessons: List<Lesson>) -> Grammar {
+  var grammar = Grammar { rules, lessons }
   for index, rule in grammar.rules {
     for item in rule.items {
       if item is :spelling(spelling) { grammar.vocabulary.extend(spelling.keys) }
@@ -46,11 +50,20 @@ pub fn Grammar.rules_starting_with_category(self, category: Str) -> List<Size> {
 }
 
 // The rules that might make a phrase of this category and concept, in the order of the file.
-pub fn Grammar.rules_making(self, category: Str, concept: Text?) -> List<Size> {
+pub fn Grammar.rules_making(self, category: Str, concept: Text?, last_lesson: Size) -> List<Size> {
+  // None of them comes from a later lesson.
+  claim every index in result { index < @rules.size and @rules[index].lesson <= last_lesson }
+
   var found: List<Size> = @by_result.get((Text(category), none)) else []
   if concept is not none {
     found.extend(@by_result.get((Text(category), concept)) else [])
   }
 
-  found.sorted()
+  found.sorted().filter(index => @rules[index].lesson <= last_lesson)
+}
+
+// Lessons count from 1.
+pub fn Grammar.lesson_number(self, name: Str) -> Size? {
+  wanted = unicode.nfc(name)
+  (try @lessons.find_where(lesson => lesson.name == wanted)) + 1
 }

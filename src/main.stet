@@ -5,17 +5,24 @@ import printf
 import system
 import ./grammar_file
 import ./grammars { Grammar }
+import ./meanings { Meaning }
 import ./notation
 import ./replies
 import ./sentences
 
 // Makes practice sentences from meanings, and reads learners' replies, with one grammar.
 type Command =
-  | make(grammar: cli.File, meaning: Text)  // print every sentence that has a meaning
-  | read(grammar: cli.File, reply: Reply)   // show what a reply means, or what clashed
-  | check(grammar: cli.File)                // look for mistakes in a grammar
+  | make(grammar: cli.File, meaning: Text, Make)  // print every sentence that has a meaning
+  | read(grammar: cli.File, reply: Reply)         // show what a reply means, or what clashed
+  | check(grammar: cli.File)                      // look for mistakes in a grammar
 
 Command is cli.Cli
+
+data Make {
+  lesson: Text?,  // use only this lesson and the ones before it
+}
+
+Make is cli.Cli { lesson as "--lesson NAME" }
 
 type Reply = List<Text> where it.size > 0
 
@@ -34,19 +41,42 @@ fn show(lines: [Text]) {
   for line in lines { Console.print(printf.replace_control_chars(line)) }
 }
 
-fn make(grammar: Grammar, meaning_text: Str) -> u8 {
+fn lesson_number(grammar: Grammar, name: Str) -> Size {
+  if grammar.lesson_number(name) is some(number) { return number }
+  names = grammar.lessons.map(lesson => copy lesson.name).join(", ")
+  known = if names.is_empty() { Text("none") } else { names }
+  fail Failure { message: "there's no lesson called {name}. The grammar has {known}" }
+}
+
+fn make(grammar: Grammar, meaning_text: Str, lesson: Text?) -> u8 {
   meaning = notation.parse_meaning(meaning_text) catch e {
     fail Failure { message: "the meaning, column {e.column}: {e.message}" }
   }
 
-  made = sentences.for_meaning(grammar, meaning)
+  last_lesson = if lesson is some(name) {
+    lesson_number(grammar, name)
+  } else {
+    grammar.lessons.size
+  }
+
+  made = sentences.for_meaning(grammar, meaning, last_lesson)
   if made.is_empty() {
-    io.print_error("The grammar has no sentence for {meaning}.")
+    io.print_error(why_no_sentence(grammar, meaning, last_lesson))
     return 1
   }
 
   show(made)
   0
+}
+
+fn why_no_sentence(grammar: Grammar, meaning: Meaning, last_lesson: Size) -> Text {
+  for index in last_lesson..grammar.lessons.size {
+    if not sentences.for_meaning(grammar, meaning, index + 1).is_empty() {
+      return "There's no sentence for {meaning} until the lesson {grammar.lessons[index].name}."
+    }
+  }
+
+  "The grammar has no sentence for {meaning}."
 }
 
 fn read_reply(grammar: Grammar, reply: Str) -> u8 {
@@ -62,7 +92,7 @@ fn check(grammar: Grammar) -> u8 {
 
 fn run(command: Command) -> u8 {
   match command {
-    :make(file, meaning) => make(load(file), meaning)
+    :make(file, meaning, options) => make(load(file), meaning, options.lesson)
     :read(file, reply) => read_reply(load(file), reply.join(" "))
     :check(file) => check(load(file))
   }

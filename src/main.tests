@@ -61,3 +61,21 @@ test "a reply can't send control codes to the terminal" with scenarios {
     expect run_command("read demo 'a\u{1b}c'").stdout.ends_with("grammar: \"a\u{fffd}c\"\n")
   })
 }
+
+test "make follows the order of the lessons" with scenarios {
+  with_tool(() => {
+    meaning = "sing(tense=past, who=me(number=one))"
+    expect run_command("make demo '{meaning}' --lesson pronouns")
+      == CommandResult { stdout: "zu dāsi vi\n" }
+    expect run_command("make demo '{meaning}' --lesson actions") == CommandResult {
+      exit_code: 1,
+      stderr: "There's no sentence for {meaning} until the lesson pronouns.\n",
+    }
+
+    expect run_command("make demo yes --lesson verbs") == refusal(
+      "there's no lesson called verbs. The grammar has actions, pronouns, objects, describing"
+    )
+    expect run_command("make tiny yes --lesson verbs")
+      == refusal("there's no lesson called verbs. The grammar has none")
+  })
+}

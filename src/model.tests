@@ -115,8 +115,11 @@ fn ToyRule.written(self) -> Text {
   if @sources.size > 1 { line + ")" } else { line }
 }
 
+// Each rule is a lesson of its own.
 pub fn Toy.written(self) -> Text {
-  "feature f: x, y, z\nfeature g: x, y, z\n" + @rules.map(rule => rule.written()).join("\n")
+  var text = "feature f: x, y, z\nfeature g: x, y, z\n"
+  for index, rule in @rules { text += "lesson n{index + 1}\n{rule.written()}\n" }
+  text
 }
 
 fn all_settings() -> List<List<Text>> { values.flat_map(f => values.map(g => [copy f] + [copy g])) }
@@ -209,6 +212,8 @@ pub fn all_short_texts() -> List<Text> {
 }
 
 pub fn Toy.texts(self) -> Set<Text> { Set.of(@sentences().map(pair => copy pair.0)) }
+
+pub fn Toy.up_to_lesson(self, last: Size) -> Toy { Toy { rules: @rules[..last] } }
 
 pub fn Toy.without_meanings(self) -> Toy {
   Toy { rules: @rules.map(rule => ToyRule { ..rule, sources: [] }) }

@@ -15,6 +15,7 @@ pub type Item = spelling(Spelling) | part(Part)
 // with. Parts that use the same variable, as in `[number=?n]`, share a slot and so have to agree.
 pub data Rule {
   line: Int,
+  lesson: Size,  // Lessons count from 1. A rule that comes before them all has 0.
   category: Text,
   items: List<Item>,
   meaning: Pattern?,

@@ -12,14 +12,15 @@ type Phrase { features: Features, text: Text }
 // A rule's first few items, put into words.
 type Draft { agreement: Agreement, pieces: List<Text> }
 
-type Maker { grammar: read Grammar, made: Map<Goal, List<Phrase>> = Map() }
+type Maker { grammar: read Grammar, last_lesson: Size, made: Map<Goal, List<Phrase>> = Map() }
 
-// Returns each sentence once, spelled as the teachers wrote its words.
-pub fn for_meaning(grammar: Grammar, meaning: Meaning) -> List<Text> {
+// Returns each sentence once, spelled as the teachers wrote its words. It uses no word or rule
+// from after `last_lesson`.
+pub fn for_meaning(grammar: Grammar, meaning: Meaning, last_lesson: Size) -> List<Text> {
   // Every sentence reads back to the meaning that it came from.
   claim every sentence in result { readings.of_text(grammar, sentence).has(meaning) }
 
-  var maker = Maker { grammar }
+  var maker = Maker { grammar, last_lesson }
   phrases = maker.phrases_for(Goal { category: grammars.sentence, meaning })
   made = Set.of(phrases.map(phrase => copy phrase.text)).keys()
   for sentence in made {
@@ -35,7 +36,7 @@ fn Maker.phrases_for(edit self, goal: Goal) -> List<Phrase> {
   if @made.get(goal) is some(known) { return known }
   var found = Set<Phrase>()
   grammar = @grammar
-  for index in grammar.rules_making(goal.category, goal.meaning?.concept) {
+  for index in grammar.rules_making(goal.category, goal.meaning?.concept, @last_lesson) {
     rule = grammar.rules[index]
     bindings = bindings_for(rule, goal.meaning) else continue
     for draft in @drafts_for(rule, bindings) {

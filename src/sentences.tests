@@ -2,7 +2,10 @@ import ./grammar_file
 import ./notation { parse_meaning }
 import ./samples
 
-fn make_demo(meaning: Str) -> List<Text> { for_meaning(samples.demo(), parse_meaning(meaning)) }
+fn make_demo(meaning: Str) -> List<Text> {
+  demo = samples.demo()
+  for_meaning(demo, parse_meaning(meaning), demo.lessons.size)
+}
 
 test "the pronoun depends on the number, and on whether the listener is included" {
   (we, pronoun) = each(
@@ -40,5 +43,20 @@ test "every way of saying it is made once, as it was spelled" {
     rule Sentence = ?x:Call means ?x
     rule Sentence = ?x:Call "lo!" means ?x
     """)
-  expect for_meaning(grammar, Meaning("hello")) == ["Zu", "ba\u{304}", "Zu lo!", "ba\u{304} lo!"]
+  expect for_meaning(grammar, Meaning("hello"), 0) == ["Zu", "ba\u{304}", "Zu lo!", "ba\u{304} lo!"]
+}
+
+test "a lesson uses the words and rules up to it, and no later ones" {
+  grammar = grammar_file.parse("""
+    word "zu" Call means hello
+    lesson first
+    rule Sentence = ?x:Call means ?x
+    lesson second
+    word "ba" Call means hello
+    lesson third
+    rule Sentence = ?x:Call "lo" means ?x
+    """)
+  expect for_meaning(grammar, Meaning("hello"), 1) == ["zu"]
+  expect for_meaning(grammar, Meaning("hello"), 2) == ["zu", "ba"]
+  expect for_meaning(grammar, Meaning("hello"), 3) == ["zu", "ba", "zu lo", "ba lo"]
 }
