@@ -29,6 +29,11 @@ rule NounPhrase = Article[number=?n] ?noun:Noun[number=?n]
 rule Sentence = Tense[tense=?t] ?action:Verb[object=no] ?who:NounPhrase
   means ?action(tense=?t, who=?who)
 
+exercise "The bird sang."
+  means sing(tense=past, who=bird(number=one))
+exercise "The two children will sleep."
+  means sleep(tense=future, who=child(number=two))
+
 lesson pronouns
 
 word "vi"   Pronoun[number=one] means me
@@ -43,6 +48,11 @@ word "lōvo" Pronoun[number=many] means you
 rule NounPhrase = ?person:Pronoun[number=?n] means ?person(number=?n)
 rule NounPhrase = We[number=?n, listener=?l] means we(number=?n, listener=?l)
 
+exercise "You and I slept."
+  means sleep(tense=past, who=we(number=two, listener=included))
+exercise "They and I are singing, but not you."
+  means sing(tense=present, who=we(number=many, listener=excluded))
+
 lesson objects
 
 word "fēlu" Verb[object=yes] means see
@@ -51,6 +61,11 @@ word "sibo" Verb[object=yes] means follow
 rule Sentence = Tense[tense=?t] ?action:Verb[object=yes] ?who:NounPhrase "di" ?what:NounPhrase
   means ?action(tense=?t, who=?who, what=?what)
 
+exercise "I saw the fish."
+  means see(tense=past, who=me(number=one), what=fish(number=one))
+exercise "The child will follow you two."
+  means follow(tense=future, who=child(number=one), what=you(number=two))
+
 lesson describing
 
 word "dōl" Quality means big
@@ -58,3 +73,8 @@ word "sis" Quality means small
 
 rule Noun[number=?n] = ?noun:Noun[number=?n] ?quality:Quality means ?noun(quality=?quality)
 rule NounPhrase = ?thing:NounPhrase "za" ?owner:NounPhrase means ?thing(owner=?owner)
+
+exercise "The big fish is sleeping."
+  means sleep(tense=present, who=fish(number=one, quality=big))
+exercise "My small bird will sing."
+  means sing(tense=future, who=bird(number=one, quality=small, owner=me(number=one)))

@@ -2,8 +2,8 @@
 import scan { Scanner }
 import unicode
 import ./features { Choice, common_values }
-import ./grammars { Grammar, Lesson, Mistake }
-import ./notation { read_name, read_pattern, read_variable }
+import ./grammars { Exercise, Grammar, Lesson, Mistake }
+import ./notation { read_meaning, read_name, read_pattern, read_variable }
 import ./patterns { Pattern }
 import ./rules { Item, Part, Rule, Spelling }
 import ./soundness
@@ -45,7 +45,8 @@ fn Reader.read_statement(edit self) {
     "lesson" => @read_lesson()
     "word" => @read_word(line)
     "rule" => @read_rule(line)
-    else => fail @input.error_at(start, "expected feature, lesson, word or rule")
+    "exercise" => @read_exercise(line)
+    else => fail @input.error_at(start, "expected feature, lesson, word, rule or exercise")
   }
 }
 
@@ -76,6 +77,15 @@ fn Reader.read_lesson(edit self) {
   }
 
   @lessons.push(Lesson { name })
+}
+
+// exercise "I slept." means sleep(tense=past, who=me)
+fn Reader.read_exercise(edit self, line: Int) {
+  if @lessons.is_empty() { fail @input.error("an exercise has to be in a lesson") }
+  prompt = @read_quoted()
+  if not @input.eat_keyword("means", keyword_letters) { fail @input.error("expected means") }
+  exercise = Exercise { line, prompt, meaning: read_meaning(edit @input) }
+  @lessons[@lessons.size - 1].exercises.push(exercise)
 }
 
 // word "fīm" Noun[number=two|many] means child

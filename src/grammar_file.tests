@@ -35,9 +35,11 @@ test "a file that was saved on Windows reads the same" {
 
 test "a mistake in the notation is reported with its line" {
   (text, expected) = each(
-    (`wrod "a" A`, "3: expected feature, lesson, word or rule"),
+    (`wrod "a" A`, "3: expected feature, lesson, word, rule or exercise"),
     ("feature tense: now", "3: the feature tense is declared twice"),
     ("lesson a lesson a", "3: there's already a lesson called a"),
+    (`exercise "Hi" means hi`, "3: an exercise has to be in a lesson"),
+    (`lesson a exercise "Hi" hi`, "3: expected means"),
     ("feature size: big, big", "3: the value big is given twice"),
     ("word a A", `3: expected some words in straight "quotes"`),
     ("word \"a A\nword \"b\" B", "3: expected a closing quote"),

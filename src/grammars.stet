@@ -1,5 +1,6 @@
 // The teachers' words and rules.
 import unicode
+import ./meanings { Meaning }
 import ./rules { Rule }
 
 // The category of whole sentences.
@@ -8,7 +9,10 @@ pub const sentence = "Sentence"
 // Something that the teachers have to mend in their file.
 pub data Mistake { line: Int, message: Text }
 
-pub data Lesson { name: Text }
+// A meaning for learners to put into words. `prompt` asks for it in the teachers' own way.
+pub data Exercise { line: Int, prompt: Text, meaning: Meaning }
+
+pub data Lesson { name: Text, exercises: List<Exercise> = [] }
 
 // The maps hold positions in `rules`, so that a large vocabulary is never searched.
 pub type Grammar {

@@ -4,17 +4,18 @@ import io
 import printf
 import system
 import ./grammar_file
-import ./grammars { Grammar }
+import ./grammars { Grammar, Mistake }
 import ./meanings { Meaning }
 import ./notation
 import ./replies
 import ./sentences
+import ./worksheets { Worksheet }
 
 // Makes practice sentences from meanings, and reads learners' replies, with one grammar.
 type Command =
   | make(grammar: cli.File, meaning: Text, Make)  // print every sentence that has a meaning
-  | read(grammar: cli.File, reply: Reply)         // show what a reply means, or what clashed
-  | check(grammar: cli.File)                      // look for mistakes in a grammar
+  | read(grammar: cli.File, reply: Reply)  // show what a reply means, or what clashed
+  | check(grammar: cli.File)  // look for mistakes in a grammar, and list its exercises' answers
 
 Command is cli.Cli
 
@@ -30,10 +31,7 @@ type Reply = List<Text> where it.size > 0
 type Failure { message: Text }
 
 fn load(file: cli.File) -> Grammar {
-  text = io.read_text(file.path()) catch e { fail Failure { message: "{e}" } }
-  grammar_file.parse(text) catch e {
-    fail Failure { message: "{file.text()}, line {e.line}: {e.message}" }
-  }
+  grammar_file.parse(io.read_text(file.path()) catch e { fail Failure { message: "{e}" } })
 }
 
 // Replies come from learners, so nothing in them may reach the terminal as a control code.
@@ -85,8 +83,15 @@ fn read_reply(grammar: Grammar, reply: Str) -> u8 {
   if verdict is :understood(_) { 0 } else { 1 }
 }
 
+fn all_worksheets(grammar: Grammar) -> List<Worksheet> {
+  var sheets = List<Worksheet>()
+  for number in 1..=grammar.lessons.size { sheets.push(worksheets.for_lesson(grammar, number)) }
+  sheets
+}
+
 fn check(grammar: Grammar) -> u8 {
-  Console.print("The grammar has {grammar.rules.size} words and rules.")
+  for sheet in all_worksheets(grammar) { show(sheet.answer_key(grammar)) }
+  Console.print("The grammar passed its checks.")
   0
 }
 
@@ -100,5 +105,12 @@ fn run(command: Command) -> u8 {
 
 fn main() -> u8 {
   command = cli.read<Command>("bothways") catch e { return cli.report(e) }
-  run(command) catch e { io.report(2, "bothways: {system.unquoted_line(e.message)}") }
+  run(command) catch e {
+    message = match e {
+      Failure(failure) => failure.message
+      Mistake(mistake) => "the grammar, line {mistake.line}: {mistake.message}"
+    }
+
+    io.report(2, "bothways: {system.unquoted_line(message)}")
+  }
 }

@@ -9,6 +9,7 @@ fn with_tool(scene: fn()) {
     files: [
       ("demo", samples.demo_text),
       ("tiny", `word "zu" Sentence means yes`),
+      ("early", `lesson one exercise "Yes!" means yes lesson two word "zu" Sentence means yes`),
       ("broken", "\nword zu"),
     ],
     scene,
@@ -21,11 +22,10 @@ fn refusal(message: Str) -> CommandResult {
 
 test "check loads a grammar, or says why it can't" with scenarios {
   with_tool(() => {
-    expect run_command("check tiny")
-      == CommandResult { stdout: "The grammar has 1 words and rules.\n" }
+    expect run_command("check tiny") == CommandResult { stdout: "The grammar passed its checks.\n" }
     expect run_command("check absent") == refusal(`"absent": no such file or folder`)
     expect run_command("check broken")
-      == refusal(`broken, line 2: expected some words in straight "quotes"`)
+      == refusal(`the grammar, line 2: expected some words in straight "quotes"`)
   })
 }
 
@@ -77,5 +77,14 @@ test "make follows the order of the lessons" with scenarios {
     )
     expect run_command("make tiny yes --lesson verbs")
       == refusal("there's no lesson called verbs. The grammar has none")
+  })
+}
+
+test "check lists the answers, unless an exercise has none" with scenarios {
+  with_tool(() => {
+    expect run_command("check demo").stdout
+      .starts_with("Lesson actions\n  The bird sang.\n    zu dāsi sel bāla\n")
+    expect run_command("check early")
+      == refusal("the grammar, line 1: the lessons up to one have no sentence for yes")
   })
 }

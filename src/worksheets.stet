@@ -1,0 +1,40 @@
+// A lesson's exercises, with the sentences that answer them.
+import ./grammars { Exercise, Grammar, Mistake }
+import ./readings
+import ./sentences
+
+pub data Question { exercise: Exercise, answers: List<Text> } where not answers.is_empty()
+pub data Worksheet { lesson: Text, questions: List<Question> }
+
+// Fails if an exercise can't be answered from this lesson and the ones before it.
+pub fn for_lesson(grammar: Grammar, number: Size) -> Worksheet {
+  lesson = grammar.lessons[number - 1]
+  var questions = List<Question>()
+  for exercise in lesson.exercises {
+    answers = sentences.for_meaning(grammar, exercise.meaning, number)
+    if answers.is_empty() {
+      message = "the lessons up to {lesson.name} have no sentence for {exercise.meaning}"
+      fail Mistake { line: exercise.line, message }
+    }
+
+    questions.push(Question { exercise, answers })
+  }
+
+  Worksheet { lesson: lesson.name, questions }
+}
+
+// Lists the answers for a teacher, along with anything else that a learner could take them to mean.
+pub fn Worksheet.answer_key(self, grammar: Grammar) -> List<Text> {
+  var lines: List<Text> = ["Lesson {@lesson}"]
+  for question in @questions {
+    lines.push("  {question.exercise.prompt}")
+    for answer in question.answers {
+      lines.push("    {answer}")
+      for reading in readings.of_text(grammar, answer) {
+        if reading != question.exercise.meaning { lines.push("      also reads as {reading}") }
+      }
+    }
+  }
+
+  lines
+}

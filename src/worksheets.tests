@@ -1,0 +1,35 @@
+import ./grammar_file
+import ./samples
+
+test "an answer key has each lesson's own answers, and their other readings" {
+  grammar = grammar_file.parse("""
+    lesson first
+    word "zu" Sentence means hello
+    exercise "Say hello." means hello
+    lesson second
+    word "ba" Sentence means hello
+    word "ba" Sentence means goodbye
+    exercise "Again." means hello
+    """)
+  expect for_lesson(grammar, 1).answer_key(grammar) == ["Lesson first", "  Say hello.", "    zu"]
+  expect for_lesson(grammar, 2).answer_key(grammar)
+    == ["Lesson second", "  Again.", "    zu", "    ba", "      also reads as goodbye"]
+}
+
+test "an exercise that needs a later lesson is a mistake" {
+  grammar = grammar_file.parse("""
+    lesson first
+    exercise "Say hello." means hello
+    lesson second
+    word "zu" Sentence means hello
+    """)
+  expect for_lesson(grammar, 1) fails Mistake {
+    line: 2,
+    message: "the lessons up to first have no sentence for hello",
+  }
+}
+
+test "every lesson of the demonstration has exercises that it can answer" {
+  demo = samples.demo()
+  for number in 1..=demo.lessons.size { expect for_lesson(demo, number).questions.size == 2 }
+}
