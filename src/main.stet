@@ -7,6 +7,7 @@ import ./grammar_file
 import ./grammars { Grammar, Mistake }
 import ./meanings { Meaning }
 import ./notation
+import ./practice { Outcome }
 import ./replies
 import ./sentences
 import ./worksheets { Worksheet }
@@ -16,6 +17,7 @@ type Command =
   | make(grammar: cli.File, meaning: Text, Make)  // print every sentence that has a meaning
   | read(grammar: cli.File, reply: Reply)  // show what a reply means, or what clashed
   | check(grammar: cli.File)  // look for mistakes in a grammar, and list its exercises' answers
+  | practice(grammar: cli.File, Practice)  // ask the exercises, and respond to each reply
 
 Command is cli.Cli
 
@@ -25,14 +27,18 @@ data Make {
 
 Make is cli.Cli { lesson as "--lesson NAME" }
 
+data Practice {
+  lesson: Text?,  // ask only this lesson's exercises
+}
+
+Practice is cli.Cli { lesson as "--lesson NAME" }
+
 type Reply = List<Text> where it.size > 0
 
 // Stops a command, with a message for the user.
 type Failure { message: Text }
 
-fn load(file: cli.File) -> Grammar {
-  grammar_file.parse(io.read_text(file.path()) catch e { fail Failure { message: "{e}" } })
-}
+fn load(file: cli.File) -> Grammar { grammar_file.parse(io.read_text(file.path())) }
 
 // Replies come from learners, so nothing in them may reach the terminal as a control code.
 fn show(lines: [Text]) {
@@ -95,10 +101,47 @@ fn check(grammar: Grammar) -> u8 {
   0
 }
 
+fn run_practice(grammar: Grammar, lesson: Text?) -> u8 {
+  sheets: List<Worksheet> = match lesson {
+    some(name) => [worksheets.for_lesson(grammar, lesson_number(grammar, name))]
+    none => all_worksheets(grammar)
+  }
+
+  if sheets.all(sheet => sheet.questions.is_empty()) {
+    fail Failure { message: "there are no exercises to ask" }
+  }
+
+  Console.print("Type a sentence for each exercise. An empty line skips it, and Ctrl-D stops.")
+  outcomes = ask_questions(grammar, sheets)
+  show(["", practice.summary(outcomes)])
+  0
+}
+
+// Stops early if the input ends.
+fn ask_questions(grammar: Grammar, sheets: [Worksheet]) -> List<Outcome> {
+  var input = io.stdin(), outcomes = List<Outcome>()
+  for sheet in sheets {
+    if not sheet.questions.is_empty() { show(["", "Lesson {sheet.lesson}"]) }
+    for question in sheet.questions {
+      Console.print("")
+      show(practice.ask(question))
+      line = input.read_line() else return outcomes
+
+      // Bytes that aren't UTF-8 become U+FFFD, so a garbled long vowel can't pass for a short one.
+      feedback = practice.respond(grammar, question, line.utf8_lossy())
+      show(feedback.lines)
+      outcomes.push(feedback.outcome)
+    }
+  }
+
+  outcomes
+}
+
 fn run(command: Command) -> u8 {
   match command {
     :make(file, meaning, options) => make(load(file), meaning, options.lesson)
     :read(file, reply) => read_reply(load(file), reply.join(" "))
+    :practice(file, options) => run_practice(load(file), options.lesson)
     :check(file) => check(load(file))
   }
 }
@@ -107,6 +150,7 @@ fn main() -> u8 {
   command = cli.read<Command>("bothways") catch e { return cli.report(e) }
   run(command) catch e {
     message = match e {
+      io.Error(reason) => "{reason}"
       Failure(failure) => failure.message
       Mistake(mistake) => "the grammar, line {mistake.line}: {mistake.message}"
     }

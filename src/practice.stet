@@ -1,0 +1,95 @@
+// Compares a learner's reply with the meaning that an exercise asked for.
+import ./grammars { Grammar }
+import ./meanings { Meaning }
+import ./replies { Verdict }
+import ./worksheets { Question }
+
+// There's no score, and no outcome called wrong, since an unrecognized reply may be a good one.
+pub table Outcome | label: Str {
+  as_asked        | "meant what was asked"
+  other_meaning   | "meant something else"
+  clashed         | "had features that clashed"
+  unrecognized    | "unrecognized"
+  skipped         | "skipped"
+}
+
+pub data Feedback { outcome: Outcome, lines: List<Text> }
+
+pub fn ask(question: Question) -> List<Text> {
+  [question.exercise.prompt, "Meaning: {question.exercise.meaning}"]
+}
+
+fn outcome_of(verdict: Verdict, asked: Meaning) -> Outcome {
+  // Any one of a reply's readings can answer the exercise, and nothing else can.
+  claim (result == :as_asked) == (verdict is :understood(all) and all.has(asked))
+
+  // A reply is only said to mean something else if it was understood.
+  claim if result == :other_meaning { verdict is :understood(_) }
+
+  match verdict {
+    :understood(all) => if all.has(asked) { :as_asked } else { :other_meaning }
+    :clashed(_) => :clashed
+    :unrecognized(_) => :unrecognized
+  }
+}
+
+pub fn respond(grammar: Grammar, question: Question, reply: Str) -> Feedback {
+  answers = question.answers.map(answer => "From the lesson: {answer}")
+  if reply.is_blank() { return Feedback { outcome: :skipped, lines: answers } }
+
+  asked = question.exercise.meaning
+  verdict = replies.interpret(grammar, reply)
+  outcome = outcome_of(verdict, asked)
+  var lines = replies.describe(verdict, reply)
+  if outcome == :as_asked {
+    lines.push("That says what was asked.")
+    return Feedback { outcome, lines }
+  }
+
+  if verdict is :understood(all) {
+    each_reading = all.map(reading => differences(asked, reading, ""))
+    lines.push("That differs from what was asked:")
+    lines.extend(each_reading.min_by(found => found.size) else panic("there's a reading"))
+  }
+
+  Feedback { outcome, lines: lines + answers }
+}
+
+// `path` has the roles that lead to these two meanings, as in "who.owner".
+fn differences(asked: Meaning, said: Meaning, path: Str) -> List<Text> {
+  var lines = List<Text>()
+  if asked.concept != said.concept { lines.push(difference(path, asked.concept, said.concept)) }
+
+  var unmatched = copy said
+  for role in asked.roles {
+    inner_path = path_to(path, role.name)
+    match unmatched.remove_role(role.name) {
+      some(filler) => lines.append(differences(role.filler, filler, inner_path))
+      none => lines.push(difference(inner_path, "{role.filler}", "nothing"))
+    }
+  }
+
+  for role in unmatched.roles {
+    lines.push(difference(path_to(path, role.name), "nothing", "{role.filler}"))
+  }
+
+  lines
+}
+
+fn path_to(path: Str, role: Str) -> Text {
+  if path.is_empty() { role } else { "{path}.{role}" }
+}
+
+fn difference(path: Str, asked: Str, said: Str) -> Text {
+  place = if path.is_empty() { Text("") } else { "{path}: " }
+  "  {place}asked for {asked}, but the reply says {said}"
+}
+
+pub fn summary(outcomes: [Outcome]) -> Text {
+  counts = Outcome.all.filter_map(kind => {
+    count = outcomes.count(outcome => outcome == kind)
+    if count == 0 { none } else { "{count} {kind.label}" }
+  })
+
+  if counts.is_empty() { "No replies." } else { "Replies: {counts.join(", ")}." }
+}
