@@ -1,6 +1,7 @@
 // Compares a learner's reply with the meaning that an exercise asked for.
 import ./grammars { Grammar }
 import ./meanings { Meaning }
+import ./readings
 import ./replies { Verdict }
 import ./worksheets { Question }
 
@@ -34,6 +35,10 @@ fn outcome_of(verdict: Verdict, asked: Meaning) -> Outcome {
 }
 
 pub fn respond(grammar: Grammar, question: Question, reply: Str) -> Feedback {
+  // A learner who says what was asked always gets the credit, and nobody else does.
+  claim (result.outcome == :as_asked)
+    == (not reply.is_blank() and readings.of_text(grammar, reply).has(question.exercise.meaning))
+
   answers = question.answers.map(answer => "From the lesson: {answer}")
   if reply.is_blank() { return Feedback { outcome: :skipped, lines: answers } }
 
