@@ -7,6 +7,8 @@
 - **Is a doubled vowel (aa) the same as a marked one (ā)?** We decided not, since that depends on the
   dialect. Teachers who accept both write both as words.
 - **Does one grammar hold several dialects?** We decided not. Each dialect has its own file.
+- **Should there be a limit on readings?** The spec says that all are shown, so there's none. A very
+  long reply under a very ambiguous rule can therefore use up the machine's memory.
 
 ## Rules that must always hold
 1. Every sentence that is made reads back to the meaning that it came from.
@@ -16,3 +18,20 @@
 5. Features are only said to clash if the reply has no reading, and the values shown really differ.
 6. A lesson's sentences use only the words and rules of that lesson and the ones before it.
 7. All words and rules come from the teachers' file. The demonstration's words are invented.
+
+## Other rules that a user would notice
+- An apostrophe or a hyphen is part of a word, and a curled apostrophe is the same as a straight one.
+- A letter followed by a combining macron is the same as the single marked letter. No other mark,
+  such as two dots, stands in for it.
+- An unknown word gets no "did you mean", since that would compare words without their marks.
+- Sentences are printed just as the teachers spelled their words, with no capital or full stop added.
+- Names of categories, features, lessons and meanings do depend on capitals.
+- Readings are listed alphabetically, and so are a meaning's roles.
+- If several fits have equally few clashes, the clashes of just one are shown.
+- When a reply means something else, practice lists how its nearest reading differs.
+- Practice gives no score and saves nothing. Its summary counts unrecognized replies apart.
+- An exercise that its lessons can't answer stops `check`, and stops `practice` before it begins.
+- A feature variable stands for one feature, and has to be used at least twice in its rule.
+- A word can't be silent. For an unmarked form, write a second rule without the word.
+- Quoted text can't hold a straight double quote, a tab or a line break.
+- A written meaning can be nested up to 1,000 deep, so that it can't overflow the stack.

@@ -1,4 +1,4 @@
-# A demonstration grammar. Every word here is INVENTED. None of it is Māori, or any other language.
+# A demonstration grammar. Every word here is INVENTED, and none of it is Māori.
 
 feature tense: past, present, future
 feature number: one, two, many
