@@ -39,7 +39,17 @@ pub fn respond(grammar: Grammar, question: Question, reply: Str) -> Feedback {
   claim (result.outcome == :as_asked)
     == (not reply.is_blank() and readings.of_text(grammar, reply).has(question.exercise.meaning))
 
-  answers = question.answers.map(answer => "From the lesson: {answer}")
+  // The response begins with all that `read` would show, so it has a line for each reading.
+  spec description = replies.describe(replies.interpret(grammar, reply), reply)
+  claim reply.is_blank() or description.is_prefix_of(result.lines)
+
+  // If there's no reading, it adds the lesson's answers and nothing else, so it passes no judgment.
+  claim if not reply.is_blank() and readings.of_text(grammar, reply).is_empty() {
+    result.outcome is :clashed | :unrecognized
+      and result.lines == description + answer_lines(question)
+  }
+
+  answers = answer_lines(question)
   if reply.is_blank() { return Feedback { outcome: :skipped, lines: answers } }
 
   asked = question.exercise.meaning
@@ -58,6 +68,10 @@ pub fn respond(grammar: Grammar, question: Question, reply: Str) -> Feedback {
   }
 
   Feedback { outcome, lines: lines + answers }
+}
+
+fn answer_lines(question: Question) -> List<Text> {
+  question.answers.map(answer => "From the lesson: {answer}")
 }
 
 // `path` has the roles that lead to these two meanings, as in "who.owner".

@@ -1,3 +1,4 @@
+import ./grammar_file
 import ./samples
 import ./worksheets
 
@@ -16,6 +17,50 @@ test "a reply with several readings counts if one was asked for, and all are sho
       "That says what was asked.",
     ],
   }
+}
+
+test "every reading is shown, however many there are and whether or not one was asked for" {
+  count = each(2, 4, 100)
+  names = List.filled_by(count, index => "m{index.zero_pad(3)}")
+  entries = names.map(name => "word \"bo\" Sentence means {name}\n").join("")
+  (asked, ending) = each(
+    (names[count - 1], "That says what was asked."),
+    (Text("other"), "That differs from what was asked:"),
+  )
+  grammar = grammar_file.parse(
+    entries + "word \"zu\" Sentence means other lesson one exercise \"Say it.\" means {asked}"
+  )
+  lines = respond(grammar, worksheets.for_lesson(grammar, 1).questions[0], "bo").lines
+  expect lines[0] == "Understood in {count} ways:"
+  expect lines[1..count + 1] == names.map(name => "  {name}")
+  expect lines[count + 1] == ending
+}
+
+test "a reply with no reading gets only a description, and the lesson's answer" {
+  answer = "From the lesson: zu dāsi sel bāla"
+  expect feedback(1, 0, "zu dāsi sel fīm") == Feedback {
+    outcome: :clashed,
+    lines: [
+      "Unrecognized as it stands. In the closest fit, these features clash:",
+      `  number: "sel" calls for one, but "fīm" is two or many`,
+      answer,
+    ],
+  }
+
+  expect feedback(1, 0, "dāsi zu") == Feedback {
+    outcome: :unrecognized,
+    lines: ["Unrecognized: this grammar doesn't cover the reply, so it can't judge it.", answer],
+  }
+
+  expect feedback(1, 0, " ") == Feedback { outcome: :skipped, lines: [answer] }
+}
+
+test "the differences are those of the nearest reading" {
+  expect feedback(1, 1, "zu lūmo sōl fīm").lines[3..] == [
+    "That differs from what was asked:",
+    "  tense: asked for future, but the reply says past",
+    "From the lesson: bo lūmo sōl fīm",
+  ]
 }
 
 test "leaving the listener out is another meaning" {

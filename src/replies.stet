@@ -39,6 +39,8 @@ fn unknown_words(grammar: Grammar, reply: Str) -> List<Text> {
 const unrecognized_line =
   "Unrecognized: this grammar doesn't cover the reply, so it can't judge it."
 
+const clashed_line = "Unrecognized as it stands. In the closest fit, these features clash:"
+
 // Returns the lines to show.
 pub fn describe(verdict: Verdict, reply: Str) -> List<Text> {
   // Each reading gets a line of its own, however many there are.
@@ -46,7 +48,14 @@ pub fn describe(verdict: Verdict, reply: Str) -> List<Text> {
     result.size == all.size + 1 and every i in 0..all.size { result[i + 1] == reading_line(all[i]) }
   }
 
-  claim if verdict is :unrecognized(_) { result.size > 0 and result[0] == unrecognized_line }
+  // Any other reply is called unrecognized, and only its clashes or its unknown words follow.
+  claim if verdict is :clashed(found) {
+    result.size == found.size + 1 and result[0] == clashed_line
+  }
+
+  claim if verdict is :unrecognized(unknown) {
+    result.size == (if unknown.is_empty() { 1 } else { 2 }) and result[0] == unrecognized_line
+  }
 
   var lines = List<Text>()
   match verdict {
@@ -56,7 +65,7 @@ pub fn describe(verdict: Verdict, reply: Str) -> List<Text> {
     }
     :clashed(found) => {
       typed = words.split(reply)
-      lines.push("Unrecognized as it stands. In the closest fit, these features clash:")
+      lines.push(clashed_line)
       lines.append(found.map(clash => clash_line(clash, typed)))
     }
     :unrecognized(unknown) => {
