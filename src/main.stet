@@ -10,7 +10,7 @@ import ./notation
 import ./practice { Outcome }
 import ./replies
 import ./sentences
-import ./worksheets { Worksheet }
+import ./worksheets { Question, Worksheet }
 
 // Makes practice sentences from meanings, and reads learners' replies, with one grammar.
 type Command =
@@ -40,8 +40,17 @@ type Failure { message: Text }
 
 fn load(file: cli.File) -> Grammar { grammar_file.parse(io.read_text(file.path())) }
 
+// Apart from --help, only `show` prints, so the claims on its calls cover all of the output.
+claim never uses Stdout except [show, cli.read, cli.report]
+
 // Replies come from learners, so nothing in them may reach the terminal as a control code.
 fn show(lines: [Text]) {
+  // Each line is printed once, in order.
+  claim Console.print.calls.size == lines.size
+  claim every index, call in Console.print.calls {
+    call.args.t == printf.replace_control_chars(lines[index])
+  }
+
   for line in lines { Console.print(printf.replace_control_chars(line)) }
 }
 
@@ -52,17 +61,28 @@ fn lesson_number(grammar: Grammar, name: Str) -> Size {
   fail Failure { message: "there's no lesson called {name}. The grammar has {known}" }
 }
 
+fn last_lesson_for(grammar: Grammar, lesson: Text?) -> Size {
+  if lesson is some(name) { lesson_number(grammar, name) } else { grammar.lessons.size }
+}
+
 fn make(grammar: Grammar, meaning_text: Str, lesson: Text?) -> u8 {
+  // It prints all the sentences for that meaning and lesson, and nothing else.
+  claim show.calls.size <= 1
+  claim if succeeds {
+    asked = notation.parse_meaning(meaning_text)
+    all = sentences.for_meaning(grammar, asked, last_lesson_for(grammar, lesson))
+    if all.is_empty() {
+      show never called
+    } else {
+      any show(lines) returned _ { lines == all }
+    }
+  }
+
   meaning = notation.parse_meaning(meaning_text) catch e {
     fail Failure { message: "the meaning, column {e.column}: {e.message}" }
   }
 
-  last_lesson = if lesson is some(name) {
-    lesson_number(grammar, name)
-  } else {
-    grammar.lessons.size
-  }
-
+  last_lesson = last_lesson_for(grammar, lesson)
   made = sentences.for_meaning(grammar, meaning, last_lesson)
   if made.is_empty() {
     io.print_error(why_no_sentence(grammar, meaning, last_lesson))
@@ -84,6 +104,12 @@ fn why_no_sentence(grammar: Grammar, meaning: Meaning, last_lesson: Size) -> Tex
 }
 
 fn read_reply(grammar: Grammar, reply: Str) -> u8 {
+  // It prints the whole description, and nothing else.
+  claim show.calls.size == 1
+  claim before show(lines) {
+    lines == replies.describe(replies.interpret(grammar, reply), reply)
+  }
+
   verdict = replies.interpret(grammar, reply)
   show(replies.describe(verdict, reply))
   if verdict is :understood(_) { 0 } else { 1 }
@@ -97,7 +123,7 @@ fn all_worksheets(grammar: Grammar) -> List<Worksheet> {
 
 fn check(grammar: Grammar) -> u8 {
   for sheet in all_worksheets(grammar) { show(sheet.answer_key(grammar)) }
-  Console.print("The grammar passed its checks.")
+  show(["The grammar passed its checks."])
   0
 }
 
@@ -111,7 +137,7 @@ fn run_practice(grammar: Grammar, lesson: Text?) -> u8 {
     fail Failure { message: "there are no exercises to ask" }
   }
 
-  Console.print("Type a sentence for each exercise. An empty line skips it, and Ctrl-D stops.")
+  show(["Type a sentence for each exercise. An empty line skips it, and Ctrl-D stops."])
   outcomes = ask_questions(grammar, sheets)
   show(["", practice.summary(outcomes)])
   0
@@ -123,18 +149,27 @@ fn ask_questions(grammar: Grammar, sheets: [Worksheet]) -> List<Outcome> {
   for sheet in sheets {
     if not sheet.questions.is_empty() { show(["", "Lesson {sheet.lesson}"]) }
     for question in sheet.questions {
-      Console.print("")
+      show([""])
       show(practice.ask(question))
       line = input.read_line() else return outcomes
 
       // Bytes that aren't UTF-8 become U+FFFD, so a garbled long vowel can't pass for a short one.
-      feedback = practice.respond(grammar, question, line.utf8_lossy())
-      show(feedback.lines)
-      outcomes.push(feedback.outcome)
+      outcomes.push(respond_to(grammar, question, line.utf8_lossy()))
     }
   }
 
   outcomes
+}
+
+fn respond_to(grammar: Grammar, question: Question, reply: Str) -> Outcome {
+  // It prints the whole response, and nothing else.
+  claim show.calls.size == 1
+  claim before show(lines) { lines == practice.respond(grammar, question, reply).lines }
+  claim result == practice.respond(grammar, question, reply).outcome
+
+  feedback = practice.respond(grammar, question, reply)
+  show(feedback.lines)
+  feedback.outcome
 }
 
 fn run(command: Command) -> u8 {

@@ -1,6 +1,19 @@
 // These tests run the real main on a simulated machine.
-import server/scenarios { CommandResult, becomes_true, run_command, start_command }
+import server/scenarios { CommandResult, becomes_true, run_command, start_command, write_file }
 import ./samples
+
+const way_count = 30
+
+fn numbered(line: fn(Str) -> Text) -> Text {
+  List.filled_by(way_count, index => line(index.zero_pad(2)) + "\n").join("")
+}
+
+// One meaning has many sentences here, and one sentence has many readings.
+fn many_ways() -> Text {
+  "lesson one exercise \"Yes!\" means yes\n"
+    + numbered(number => "word \"zū{number}\" Sentence means yes")
+    + numbered(number => "word \"zū00\" Sentence means m{number}")
+}
 
 fn with_tool(scene: fn()) {
   scenarios.run(
@@ -10,6 +23,7 @@ fn with_tool(scene: fn()) {
       ("demo", samples.demo_text),
       ("tiny", `word "zu" Sentence means yes`),
       ("early", `lesson one exercise "Yes!" means yes lesson two word "zu" Sentence means yes`),
+      ("many", many_ways()),
       ("broken", "\nword zu"),
     ],
     scene,
@@ -53,6 +67,61 @@ test "read shows the meaning, or exits with 1" with scenarios {
     expect run_command("read demo zu lūmo vi") == understood
     expect run_command("read demo zu lūmo sel fīm").exit_code == 1
     expect run_command("read demo zu lumo vi").exit_code == 1
+  })
+}
+
+test "each command prints every sentence and every reading" with scenarios {
+  with_tool(() => {
+    expect run_command("make many yes")
+      == CommandResult { stdout: numbered(number => "zū{number}") }
+
+    understood = "Understood in 31 ways:\n" + numbered(number => "  m{number}") + "  yes\n"
+    expect run_command("read many zū00") == CommandResult { stdout: understood }
+    expect run_command("practice many", input: "zū00\n").stdout.cut_text("Meaning: yes\n").1
+      == understood + "That says what was asked.\n\nReplies: 1 meant what was asked.\n"
+    expect run_command("practice many", input: "\n").stdout.cut_text("Meaning: yes\n").1
+      == numbered(number => "From the lesson: zū{number}") + "\nReplies: 1 skipped.\n"
+
+    expect run_command("check many").stdout
+      == "Lesson one\n  Yes!\n    zū00\n"
+        + numbered(number => "      also reads as m{number}")
+        + numbered(number => "    zū{number}").trim_prefix("    zū00\n")
+        + "The grammar passed its checks.\n"
+  })
+}
+
+test "a clash is printed with no judgment, by read and by practice" with scenarios {
+  with_tool(() => {
+    clash = """
+      Unrecognized as it stands. In the closest fit, these features clash:
+        number: "sel" calls for one, but "fīm" is two or many
+
+      """
+    expect run_command("read demo zu dāsi sel fīm") == CommandResult { exit_code: 1, stdout: clash }
+
+    practiced = run_command("practice demo --lesson actions", input: "zu dāsi sel fīm\n")
+    expect practiced.exit_code == 0 and practiced.stderr.is_empty()
+    expect practiced.stdout.cut_text("who=bird(number=one))\n").1 == clash + """
+      From the lesson: zu dāsi sel bāla
+
+      The two children will sleep.
+      Meaning: sleep(tense=future, who=child(number=two))
+
+      Replies: 1 had features that clashed.
+
+      """
+  })
+}
+
+test "a long mark is printed as the teachers or the learner typed it" with scenarios {
+  with_tool(() => {
+    long = each("bāla", "BĀLA", "ba\u{304}la")
+    write_file("marked", "word \"{long}\" Sentence means bāla")
+    expect run_command("make marked {each("bāla", "ba\u{304}la")}").stdout == "{long}\n"
+    expect run_command("read marked bāla").stdout == "Understood as:\n  bāla\n"
+    expect run_command("read tiny {long}").stdout.ends_with("grammar: \"{long}\"\n")
+    expect run_command("read marked bala").exit_code == 1
+    expect run_command("make marked bala").exit_code == 1
   })
 }
 
