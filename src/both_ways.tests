@@ -4,17 +4,23 @@ import ./clashes
 import ./grammar_file
 import ./grammars { Grammar }
 import ./meanings { Meaning }
-import ./model { Facts, Toy }
+import ./model { Construct, Facts, Toy }
 import ./readings
 import ./sentences
 import ./words
+
+const grammar_count = 300
+
+// The limit is on sentences of up to three words. A few grammars go far past it, and have so many
+// readings for four words that comparing them would take minutes.
+const max_short_readings = 150
 
 fn accepted_grammar(seed: Int) -> (Toy, Grammar) {
   var rng = random.new(seed)
   loop {
     toy = Toy.random(edit rng)
     grammar = grammar_file.parse(toy.written()) catch _ { continue }
-    return (toy, grammar)
+    if toy.sentences(longest: 3).size <= max_short_readings { return (toy, grammar) }
   }
 }
 
@@ -39,14 +45,12 @@ fn compare_with_model(seed: Int) -> Int {
   expect read.sorted() == expected.keys().sorted()
 
   for last_lesson in [grammar.lessons.size - 2, grammar.lessons.size] {
-    var made = List<(Text, Facts)>()
+    taught = toy.up_to_lesson(last_lesson).sentences().keys().group_by(pair => copy pair.1)
     for meaning in meanings {
-      for text in sentences.for_meaning(grammar, meaning, last_lesson) {
-        if text.words().count() <= model.max_words { made.push((text, facts_of(meaning))) }
-      }
+      made = sentences.for_meaning(grammar, meaning, last_lesson)
+      expect made.filter(text => text.words().count() <= model.max_words).sorted()
+        == (taught.get(facts_of(meaning)) else []).map(pair => copy pair.0).sorted()
     }
-
-    expect made.sorted() == toy.up_to_lesson(last_lesson).sentences().keys().sorted()
   }
 
   expected.size
@@ -54,14 +58,20 @@ fn compare_with_model(seed: Int) -> Int {
 
 test "both directions find just what the model does" {
   set_time_limit(120s)
-  sizes = List.filled_by(150, seed => compare_with_model(seed))
-  expect sizes.count(size => size > 1) > 75  // Empty languages would show nothing.
+  sizes = List.filled_by(grammar_count, seed => compare_with_model(seed))
+  expect sizes.count(size => size > 1) > grammar_count / 2  // Empty languages would show nothing.
+}
+
+test "the random grammars' sentences use each part of the notation" {
+  set_time_limit(120s)
+  toys = List.filled_by(grammar_count, seed => accepted_grammar(seed).0)
+  for construct in Construct.all { expect toys.count(toy => toy.relies_on(construct)) >= 10 }
 }
 
 test "features clash just when they're all that keeps the words from fitting" {
   set_time_limit(120s)
   var clash_count = 0
-  for seed in 0..150 {
+  for seed in 0..grammar_count {
     (toy, grammar) = accepted_grammar(seed)
     agreeing = toy.without_meanings().texts()
     shaped = toy.without_meanings().without_features().texts()
@@ -72,5 +82,5 @@ test "features clash just when they're all that keeps the words from fitting" {
     }
   }
 
-  expect clash_count > 250
+  expect clash_count > 2 * grammar_count
 }

@@ -7,19 +7,23 @@ pub const max_words = 4
 
 const feature_names: List<Text> = ["f", "g"]
 const values: List<Text> = ["x", "y", "z"]
-const roles: List<Text> = ["p", "q", "r"]
+const roles: List<Text> = ["p", "q", "r", "s"]
 
 // P is the category that has no meaning.
 const categories: List<Text> = ["Sentence", "A", "P"]
 
-// What a rule says about one feature of one phrase. A rule has one variable for each feature.
-type Term = unstated | one_of(List<Text>) | variable
-type Symbol { category: Text, terms: List<Term> }
-type Piece = word(Text) | phrase(Symbol)
-type Source = concept(Text) | piece(Size) | feature(Size)
+// A rule has up to two variables for each feature.
+type Variable { feature: Size, number: Size }
 
-// The first source is the core of the meaning, and the others fill the roles.
-type ToyRule { result: Symbol, pieces: List<Piece>, sources: List<Source>, roles: List<Text> }
+// What a rule says about one feature of one phrase. It may say nothing, or give a variable, some
+// values, or both.
+type Term { variable: Variable? = none, allowed: List<Text>? = none }
+
+type Symbol { category: Text, terms: List<Term> }
+type Piece = words(List<Text>) | phrase(Symbol)
+type Source = concept(Text) | piece(Size) | variable(Variable)
+type Shape { source: Source, roles: List<(Text, Shape)> = [] }
+type ToyRule { result: Symbol, pieces: List<Piece>, shape: Shape?, is_word: Bool }
 
 pub type Toy { rules: List<ToyRule> }
 
@@ -29,38 +33,101 @@ pub type Facts = List<(Text, Text)>
 // `setting` has a value for every feature.
 type Phrase { category: Text, setting: List<Text>, words: List<Text>, facts: Facts }
 
+// A value for each of a rule's variables.
+type Assignment = Map<Variable, Text>
+
+fn ToyRule.symbols(self) -> List<Symbol> {
+  @pieces.filter_map(piece => if piece is :phrase(symbol) { copy symbol } else { none })
+}
+
+fn ToyRule.terms(self) -> List<Term> { @result.terms + @symbols().flat_map(symbol => symbol.terms) }
+
+// Lists a variable once for each term that has it.
+fn ToyRule.mentions(self) -> List<Variable> { @terms().filter_map(term => term.variable) }
+
+fn Shape.sources(self) -> List<Source> {
+  [copy @source] + @roles.flat_map(((_, inner)) => inner.sources())
+}
+
+fn ToyRule.sources(self) -> List<Source> { @shape?.sources() else [] }
+
 fn pick(edit rng: Rng, choices: [Text]) -> Text { choices[rng.below(choices.size)] }
 
 fn random_symbol(edit rng: Rng, category: Str, variable_chance: F64) -> Symbol {
-  terms = feature_names.map(_ => {
-    if rng.chance(variable_chance) { return Term.variable }
-    if rng.chance(0.5) { Term.unstated } else { Term.one_of(rng.sample(values, 1 + rng.below(2))) }
+  terms = List.filled_by(feature_names.size, feature => {
+    var term = Term {}
+    if rng.chance(variable_chance) {
+      term.variable = Variable { feature, number: if rng.chance(0.35) { 1 } else { 0 } }
+    }
+
+    if rng.chance(if term.variable is none { 0.5 } else { 0.25 }) {
+      term.allowed = rng.sample(values, 1 + rng.below(2))
+    }
+
+    term
   })
 
   Symbol { category, terms }
 }
 
-fn random_rule(edit rng: Rng, category: Str, is_word: Bool) -> ToyRule {
+// The first source is the core, and each of the others fills a role or goes inside one.
+fn random_shape(edit rng: Rng, sources: [Source]) -> Shape {
+  var shape = Shape { source: sources[0] }, at = 1
+  for role in rng.sample(roles, roles.size) {
+    left = sources.size - at
+    if left == 0 { break }
+    count = if shape.roles.size == roles.size - 1 { left } else { 1 + rng.below(min(left, 2)) }
+    shape.roles.push((role, random_shape(edit rng, sources[at..at + count])))
+    at += count
+  }
+
+  shape
+}
+
+fn any_rule(edit rng: Rng, category: Str, is_word: Bool) -> ToyRule {
   var pieces = List<Piece>(), sources = List<Source>()
   for index in 0..(if is_word { 1 } else { 1 + rng.below(3) }) {
     if is_word or rng.chance(0.2) {
-      pieces.push(:word(pick(edit rng, vocabulary)))
+      count = if rng.chance(0.2) { 2 } else { 1 }
+      pieces.push(:words(List.filled_by(count, _ => pick(edit rng, vocabulary))))
       continue
     }
 
     inner = if category == "P" { Text("P") } else { pick(edit rng, categories) }
-    pieces.push(:phrase(random_symbol(edit rng, inner, 0.5)))
+    pieces.push(:phrase(random_symbol(edit rng, inner, 0.6)))
     if inner != "P" { sources.push(:piece(index)) }
   }
 
-  if category != "P" {
-    if rng.chance(0.3) { sources.push(:feature(rng.below(2))) }
-    if sources.is_empty() or rng.chance(0.3) { sources.push(:concept(pick(edit rng, ["k", "x"]))) }
-    rng.shuffle(edit sources)
+  result = random_symbol(edit rng, category, if is_word { 0.05 } else { 0.5 })
+  var rule = ToyRule { result, pieces, shape: none, is_word }
+  if category == "P" { return rule }
+
+  if rng.choice(rule.mentions()) is some(variable) and rng.chance(0.4) {
+    sources.push(:variable(variable))
   }
 
-  result = random_symbol(edit rng, category, if is_word { 0.05 } else { 0.4 })
-  ToyRule { result, pieces, sources: sources, roles: rng.sample(roles + ["s"], 4) }
+  if rng.choice(sources) is some(again) and rng.chance(0.2) { sources.push(again) }
+  if sources.is_empty() or rng.chance(0.3) { sources.push(:concept(pick(edit rng, ["k", "x"]))) }
+  rng.shuffle(edit sources)
+  rule.shape = random_shape(edit rng, sources)
+  rule
+}
+
+// Whether a variable agrees with nothing, or has no value left.
+fn ToyRule.has_useless_variable(self) -> Bool {
+  @mentions().any(variable => {
+    terms = @terms().filter(term => term.variable == variable)
+    (terms.size == 1 and not @sources().has(:variable(variable)))
+      or not values.any(value => terms.all(term => term.allowed?.has(value) else true))
+  })
+}
+
+// Most rules with a useless variable are drawn again, or few grammars would be accepted.
+fn random_rule(edit rng: Rng, category: Str, is_word: Bool) -> ToyRule {
+  loop {
+    rule = any_rule(edit rng, category, is_word)
+    if not rule.has_useless_variable() or rng.chance(0.02) { return rule }
+  }
 }
 
 // The grammar may be one that the program refuses.
@@ -75,44 +142,47 @@ pub fn Toy.random(edit rng: Rng) -> Toy {
   Toy { rules }
 }
 
+fn Variable.written(self) -> Text { "?{feature_names[@feature]}{@number}" }
+
 fn Symbol.written(self) -> Text {
   var stated = List<Text>()
-  for index, name in feature_names {
-    match @terms[index] {
-      :unstated => {}
-      :one_of(allowed) => stated.push("{name}={allowed.join("|")}")
-      :variable => stated.push("{name}=?{name}")
-    }
+  for index, term in @terms {
+    var halves = List<Text>()
+    if term.variable is some(variable) { halves.push(variable.written()) }
+    if term.allowed is some(allowed) { halves.push(allowed.join("|")) }
+    if not halves.is_empty() { stated.push("{feature_names[index]}={halves.join(":")}") }
   }
 
   if stated.is_empty() { @category } else { "{@category}[{stated.join(", ")}]" }
 }
 
+fn Shape.written(self) -> Text {
+  core: Text = match @source {
+    :concept(name) => name
+    :piece(at) => "?m{at}"
+    :variable(variable) => variable.written()
+  }
+
+  if @roles.is_empty() { return core }
+  "{core}({@roles.map(((role, inner)) => "{role}={inner.written()}").join(", ")})"
+}
+
 fn ToyRule.written(self) -> Text {
+  means = if @shape is some(shape) { " means {shape.written()}" } else { Text("") }
+  if @is_word and @pieces is [:words(words)] {
+    return "word \"{words.join(" ")}\" {@result.written()}{means}"
+  }
+
   var line = "rule {@result.written()} ="
   for index, piece in @pieces {
     line += match piece {
-      :word(word) => " \"{word}\""
+      :words(words) => " \"{words.join(" ")}\""
       :phrase(symbol) if symbol.category == "P" => " {symbol.written()}"
       :phrase(symbol) => " ?m{index}:{symbol.written()}"
     }
   }
 
-  for index, source in @sources {
-    line += if index == 0 {
-      Text(" means ")
-    } else {
-      "{if index == 1 { "(" } else { ", " }}{@roles[index - 1]}="
-    }
-
-    line += match source {
-      :concept(name) => name
-      :piece(at) => "?m{at}"
-      :feature(at) => "?{feature_names[at]}"
-    }
-  }
-
-  if @sources.size > 1 { line + ")" } else { line }
+  line + means
 }
 
 // Each rule is a lesson of its own.
@@ -124,37 +194,52 @@ pub fn Toy.written(self) -> Text {
 
 fn all_settings() -> List<List<Text>> { values.flat_map(f => values.map(g => [copy f] + [copy g])) }
 
-fn Symbol.allows(self, setting: [Text], variables: [Text]) -> Bool {
-  [0, 1].all(index => match @terms[index] {
-    :unstated => true
-    :one_of(allowed) => allowed.has(setting[index])
-    :variable => setting[index] == variables[index]
+fn ToyRule.assignments(self) -> List<Assignment> {
+  var all: List<Assignment> = [Map()]
+  for variable in Set.of(@mentions()) {
+    all = all.flat_map(assignment => values.map(value => {
+      var longer = assignment
+      longer[variable] = value
+      longer
+    }))
+  }
+
+  all
+}
+
+fn Symbol.allows(self, setting: [Text], variables: Assignment) -> Bool {
+  [0, 1].all(index => {
+    term = @terms[index]
+    (term.allowed?.has(setting[index]) else true)
+      and (term.variable is not some(variable) or variables.get(variable) == setting[index])
   })
 }
 
-// Returns none if two things would be in the same place.
-fn ToyRule.facts(self, inner: [Facts], variables: [Text]) -> Facts? {
-  var facts = List<(Text, Text)>()
-  for index, source in @sources {
-    prefix = if index == 0 { Text("") } else { "/{@roles[index - 1]}" }
-    match source {
-      :concept(name) => facts.push((prefix, name))
-      :feature(at) => facts.push((prefix, variables[at]))
-      :piece(at) => for (path, name) in inner[at] { facts.push((prefix + path, name)) }
-    }
+fn Shape.facts(self, path: Str, inner: [Facts], variables: Assignment) -> Facts {
+  var facts: Facts = match @source {
+    :concept(name) => [(Text(path), name)]
+    :variable(variable) => [(Text(path), variables.get(variable) else panic("it's mentioned"))]
+    :piece(at) => inner[at].map(((below, name)) => (path + below, copy name))
   }
 
+  for (role, shape) in @roles { facts.append(shape.facts("{path}/{role}", inner, variables)) }
+  facts
+}
+
+// Returns none if two things would be in the same place.
+fn ToyRule.facts(self, inner: [Facts], variables: Assignment) -> Facts? {
+  facts = @shape?.facts("", inner, variables) else []
   if Set.of(facts.map(fact => copy fact.0)).size < facts.size { none } else { facts.sorted() }
 }
 
 type Row { words: List<Text>, inner: List<Facts> }
 
-fn ToyRule.apply(self, known: [Phrase], variables: [Text]) -> List<Phrase> {
+fn ToyRule.apply(self, known: [Phrase], variables: Assignment, longest: Size) -> List<Phrase> {
   var rows: List<Row> = [Row { words: [], inner: [] }]
   for piece in @pieces {
     var options = Set<(List<Text>, Facts)>()
     match piece {
-      :word(word) => options.add(([word], []))
+      :words(words) => options.add((words, []))
       :phrase(symbol) => for phrase in known {
         if phrase.category == symbol.category and symbol.allows(phrase.setting, variables) {
           options.add((phrase.words, phrase.facts))
@@ -165,7 +250,7 @@ fn ToyRule.apply(self, known: [Phrase], variables: [Text]) -> List<Phrase> {
     var longer = List<Row>()
     for row in rows {
       for (words, facts) in options {
-        if row.words.size + words.size > max_words { continue }
+        if row.words.size + words.size > longest { continue }
         longer.push(Row { words: row.words + words, inner: row.inner + [copy facts] })
       }
     }
@@ -185,13 +270,13 @@ fn ToyRule.apply(self, known: [Phrase], variables: [Text]) -> List<Phrase> {
   phrases
 }
 
-// Every sentence of up to `max_words` words, once with each of its meanings.
-pub fn Toy.sentences(self) -> Set<(Text, Facts)> {
+// Every sentence of up to `longest` words, once with each of its meanings.
+pub fn Toy.sentences(self, longest: Size = max_words) -> Set<(Text, Facts)> {
   var known = Set<Phrase>()
   loop {
     before = known.keys()
     for rule in @rules {
-      for variables in all_settings() { known.extend(rule.apply(before, variables)) }
+      for variables in rule.assignments() { known.extend(rule.apply(before, variables, longest)) }
     }
 
     if known.size == before.size { break }
@@ -216,17 +301,46 @@ pub fn Toy.texts(self) -> Set<Text> { Set.of(@sentences().map(pair => copy pair.
 pub fn Toy.up_to_lesson(self, last: Size) -> Toy { Toy { rules: @rules[..last] } }
 
 pub fn Toy.without_meanings(self) -> Toy {
-  Toy { rules: @rules.map(rule => ToyRule { ..rule, sources: [] }) }
+  Toy { rules: @rules.map(rule => ToyRule { ..rule, shape: none }) }
 }
 
 pub fn Toy.without_features(self) -> Toy {
   var toy = self
   for edit rule in toy.rules {
-    rule.result.terms = [:unstated, :unstated]
+    rule.result.terms = [Term {}, Term {}]
     for edit piece in rule.pieces {
-      if edit piece is :phrase(symbol) { symbol.terms = [:unstated, :unstated] }
+      if edit piece is :phrase(symbol) { symbol.terms = [Term {}, Term {}] }
     }
   }
 
   toy
+}
+
+// The parts of the notation that a small random grammar could easily go without.
+pub type Construct =
+  | several_words
+  | limited_variable
+  | two_variables
+  | nested_pattern
+  | meaning_used_twice
+
+fn ToyRule.has(self, construct: Construct) -> Bool {
+  match construct {
+    :several_words => @pieces.any(piece => piece is :words(words) and words.size > 1)
+    :limited_variable =>
+      @terms().any(term => term.variable is not none and term.allowed is not none)
+    :two_variables => @mentions().any(first => {
+      first.number == 0 and @mentions().has(Variable { ..first, number: 1 })
+    })
+    :nested_pattern => @shape?.roles.any(((_, inner)) => not inner.roles.is_empty()) else false
+    :meaning_used_twice => @sources().any(source => {
+      source is :piece(_) and @sources().count(other => other == source) > 1
+    })
+  }
+}
+
+// Whether some short sentence needs a rule that has the construct.
+pub fn Toy.relies_on(self, construct: Construct) -> Bool {
+  others = Toy { rules: @rules.filter(rule => not rule.has(construct)) }
+  others.rules.size < @rules.size and others.sentences() != @sentences()
 }
