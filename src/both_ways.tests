@@ -3,7 +3,7 @@ import random
 import ./clashes
 import ./grammar_file
 import ./grammars { Grammar }
-import ./meanings { Meaning }
+import ./meanings { Meaning, Role }
 import ./model { Construct, Facts, Toy }
 import ./readings
 import ./sentences
@@ -19,8 +19,9 @@ fn accepted_grammar(seed: Int) -> (Toy, Grammar) {
   var rng = random.new(seed)
   loop {
     toy = Toy.random(edit rng)
-    grammar = grammar_file.parse(toy.written()) catch _ { continue }
-    if toy.sentences(longest: 3).size <= max_short_readings { return (toy, grammar) }
+    if toy.is_sound() and toy.sentences(longest: 3).size <= max_short_readings {
+      return (toy, grammar_file.parse(toy.written()))
+    }
   }
 }
 
@@ -28,6 +29,30 @@ fn facts_of(meaning: Meaning, path: Str = "") -> Facts {
   var facts: Facts = [(Text(path), meaning.concept)]
   for role in meaning.roles { facts.append(facts_of(role.filler, "{path}/{role.name}")) }
   facts.sorted()
+}
+
+// The meanings that differ from this one by a concept, or by a role that's missing or added.
+fn near_misses(meaning: Meaning) -> List<Meaning> {
+  var near = ["k", "x", "y"].map(concept => {
+    var renamed = Meaning(concept)
+    for role in meaning.roles { _ = renamed.add_role(role) }
+    renamed
+  })
+
+  var longer = meaning
+  if longer.add_role(Role { name: "p", filler: Meaning("x") }) { near.push(longer) }
+  for role in meaning.roles {
+    var shorter = meaning
+    _ = shorter.remove_role(role.name)
+    near.push(shorter)
+    for filler in near_misses(role.filler) {
+      var changed = shorter
+      _ = changed.add_role(Role { name: role.name, filler })
+      near.push(changed)
+    }
+  }
+
+  near
 }
 
 // Returns how many pairs of a sentence and a meaning were compared.
@@ -44,7 +69,10 @@ fn compare_with_model(seed: Int) -> Int {
 
   expect read.sorted() == expected.keys().sorted()
 
-  for last_lesson in [grammar.lessons.size - 2, grammar.lessons.size] {
+  for meaning in meanings.keys().first_items(3) { meanings.extend(near_misses(meaning)) }
+
+  // The first four lessons have only words, so the fourth stands for them all.
+  for last_lesson in 4..=grammar.lessons.size {
     taught = toy.up_to_lesson(last_lesson).sentences().keys().group_by(pair => copy pair.1)
     for meaning in meanings {
       made = sentences.for_meaning(grammar, meaning, last_lesson)
@@ -57,9 +85,24 @@ fn compare_with_model(seed: Int) -> Int {
 }
 
 test "both directions find just what the model does" {
-  set_time_limit(120s)
+  set_time_limit(240s)
   sizes = List.filled_by(grammar_count, seed => compare_with_model(seed))
   expect sizes.count(size => size > 1) > grammar_count / 2  // Empty languages would show nothing.
+}
+
+test "a grammar is refused just when the model finds fault with it" {
+  var rng = random.new(0), accepted_count = 0
+  for _ in 0..1000 {
+    toy = Toy.random(edit rng)
+    if toy.is_sound() {
+      expect grammar_file.parse(toy.written()) succeeds
+      accepted_count += 1
+    } else {
+      expect grammar_file.parse(toy.written()) fails _
+    }
+  }
+
+  expect 100 < accepted_count < 900
 }
 
 test "the random grammars' sentences use each part of the notation" {

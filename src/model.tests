@@ -344,3 +344,39 @@ pub fn Toy.relies_on(self, construct: Construct) -> Bool {
   others = Toy { rules: @rules.filter(rule => not rule.has(construct)) }
   others.rules.size < @rules.size and others.sentences() != @sentences()
 }
+
+// Whether a phrase of the category can hold another, by rules that all pass `counts`.
+fn Toy.can_repeat(self, category: Str, counts: fn(ToyRule) -> Bool) -> Bool {
+  var inside = Set<Text>()
+  for _ in categories {
+    for rule in @rules {
+      if counts(rule) and (rule.result.category == category or inside.has(rule.result.category)) {
+        inside.extend(rule.symbols().map(symbol => copy symbol.category))
+      }
+    }
+  }
+
+  inside.has(category)
+}
+
+fn Term.is_stated(self) -> Bool { @variable is not none or @allowed is not none }
+
+fn Toy.has_feature(self, category: Str, feature: Size) -> Bool {
+  @rules.any(rule => rule.result.category == category and rule.result.terms[feature].is_stated())
+}
+
+// Whether the program should accept the grammar.
+pub fn Toy.is_sound(self) -> Bool {
+  asks_for_missing_feature = @rules.flat_map(rule => rule.symbols()).any(symbol => {
+    [0, 1].any(feature => {
+      symbol.terms[feature].is_stated() and not @has_feature(symbol.category, feature)
+    })
+  })
+
+  is_endless = categories.any(category => {
+    @can_repeat(category, rule => rule.pieces.size == 1)
+      or @can_repeat(category, rule => rule.sources().size <= 1)
+  })
+
+  not (asks_for_missing_feature or is_endless or @rules.any(rule => rule.has_useless_variable()))
+}
