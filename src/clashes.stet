@@ -5,9 +5,10 @@ import ./features { Choice, Features, choice_of, common_values }
 import ./grammars { Grammar }
 import ./rules { Agreement }
 
-// What a rule needs of one feature. `because_of` has the earlier phrases that narrowed it, and is
-// empty if it's just what the rule on `line` says.
-pub data Need { choice: Choice, line: Int, because_of: List<Span> = [] }
+// What a rule needs of one feature. Its values are those that the earlier phrases in `because_of`
+// and the rule on `line` all allow. There's no line if the first of those phrases allows nothing
+// that the rule doesn't.
+pub data Need { choice: Choice, line: Int?, because_of: List<Span> = [] }
 
 pub type Clash { pub readonly need: Need, pub readonly found: Choice, pub readonly found_in: Span }
   // Both sides are about the same feature, and no value would suit them both.
@@ -83,7 +84,11 @@ fn Need.meet(edit self, span: Span, features: [Choice]) -> Clash? {
   found = try choice_of(features, @choice.feature)
   common = common_values(@choice.values, found.values)
     else return Clash { need: self, found, found_in: span }
-  if common.size < @choice.values.size { @because_of.push(span) }
+  if common.size < @choice.values.size {
+    if @because_of.is_empty() and common.size == found.values.size { @line = none }
+    @because_of.push(span)
+  }
+
   @choice.values = common
   none
 }

@@ -83,9 +83,9 @@ fn reading_line(meaning: Meaning) -> Text { "  {meaning}" }
 
 fn clash_line(clash: Clash, typed: [Word]) -> Text {
   need = clash.need
-  earlier = need.because_of.map(span => quote(span, typed))
-  source = if earlier.is_empty() { "the rule on line {need.line}" } else { earlier.join(" with ") }
-  needed = "{source} calls for {need.choice.values_text()}"
+  var sources = need.because_of.map(span => quote(span, typed))
+  if need.line is some(line) { sources.push("the rule on line {line}") }
+  needed = "{sources.join(" with ")} calls for {need.choice.values_text()}"
   found = "{quote(clash.found_in, typed)} is {clash.found.values_text()}"
   "  {clash.found.feature}: {needed}, but {found}"
 }

@@ -28,6 +28,22 @@ test "a clash with a rule names its line" {
     == `  tense: the rule on line 3 calls for past, but "bo" is future`
 }
 
+test "a word isn't blamed for a value that only the rule excludes" {
+  grammar = grammar_file.parse("""
+    feature number: one, two, many
+    word "sōl" Article[number=two|many]
+    word "sel" Article[number=one]
+    word "fīm" Noun[number=many]
+    rule Sentence = Article[number=?n:one|two] Noun[number=?n] means ?n
+    """)
+  (reply, source) = each(
+    ("sōl fīm", `"sōl" with the rule on line 5 calls for two`),
+    ("sel fīm", `"sel" calls for one`),
+  )
+  expect describe(interpret(grammar, reply), reply)[1..]
+    == ["  number: {source}, but \"fīm\" is many"]
+}
+
 test "a word without its long mark isn't the word" {
   expect answer("zu Lumo vi lumo zavi") == [
     "Unrecognized: this grammar doesn't cover the reply, so it can't judge it.",
