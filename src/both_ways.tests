@@ -6,6 +6,7 @@ import ./grammars { Grammar }
 import ./meanings { Meaning, Role }
 import ./model { Construct, Facts, Toy }
 import ./readings
+import ./replies
 import ./sentences
 import ./words
 
@@ -126,4 +127,25 @@ test "features clash just when they're all that keeps the words from fitting" {
   }
 
   expect clash_count > 2 * grammar_count
+}
+
+test "the clashes shown are those of a closest fit, with its own words and values" {
+  set_time_limit(120s)
+  var choice_count = 0
+  for seed in 0..grammar_count {
+    (toy, grammar) = accepted_grammar(seed)
+    for text in model.all_short_texts() {
+      fits = toy.fits("Sentence", text.words().map(word => Text(word)))
+      fewest = fits.map(fit => fit.clashes.size).min() else 0
+      verdict = replies.interpret(grammar, text)
+      expect (verdict is :clashed(_)) == (fewest > 0)
+      if fewest == 0 { continue }
+
+      closest = fits.map(fit => copy fit.clashes).filter(lines => lines.size == fewest)
+      expect closest.has(replies.describe(verdict, text)[1..].sorted())
+      if closest.size < fits.size { choice_count += 1 }
+    }
+  }
+
+  expect choice_count > 150  // If all fits were as close, any of them would pass.
 }

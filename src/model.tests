@@ -380,3 +380,86 @@ pub fn Toy.is_sound(self) -> Bool {
 
   not (asks_for_missing_feature or is_endless or @rules.any(rule => rule.has_useless_variable()))
 }
+
+// One way to group some words as a phrase, whether or not their features agree. It has the values
+// that each feature is left with, and a line for each clash.
+pub data Fit { words: List<Text>, values: List<List<Text>>, clashes: List<Text> }
+
+// Lists every grouping, and drops none along the way for having too many clashes.
+pub fn Toy.fits(self, category: Str, words: [Text]) -> List<Fit> {
+  var fits = List<Fit>()
+  for index, rule in @rules {
+    if rule.result.category != category { continue }
+    for parts in @ways_to_cover(rule.pieces, words) {
+      fits.push(rule.fit(line: 2 * index + 4, words: words, parts: parts))
+    }
+  }
+
+  fits
+}
+
+// Each way has a fit for each of the pieces that's a phrase.
+fn Toy.ways_to_cover(self, pieces: [Piece], words: [Text]) -> List<List<Fit>> {
+  if pieces.is_empty() {
+    return if words.is_empty() { [[]] } else { [] }
+  }
+
+  var ways = List<List<Fit>>()
+  for size in 1..=words.size - (pieces.size - 1) {
+    for rest in @ways_to_cover(pieces[1..], words[size..]) {
+      match pieces[0] {
+        :words(spelled) => if spelled == words[..size] { ways.push(rest) }
+        :phrase(symbol) => for fit in @fits(symbol.category, words[..size]) {
+          ways.push([copy fit] + rest)
+        }
+      }
+    }
+  }
+
+  ways
+}
+
+// `witnesses` are the earlier parts that have narrowed a term's variable.
+fn allowed_by(witnesses: [Fit], feature: Size) -> List<Text> {
+  values.filter(value => witnesses.all(witness => witness.values[feature].has(value)))
+}
+
+fn ToyRule.values_left(self, term: Term, feature: Size, witnesses: [Fit]) -> List<Text> {
+  linked = @terms().filter(other => term.variable is not none and other.variable == term.variable)
+  allowed_by(witnesses, feature)
+    .filter(value => (linked + [copy term]).all(other => other.allowed?.has(value) else true))
+}
+
+fn Fit.quoted(self) -> Text { "\"{@words.join(" ")}\"" }
+
+// Goes through the parts from left to right. One that clashes has no effect on those after it.
+fn ToyRule.fit(self, line: Int, words: [Text], parts: [Fit]) -> Fit {
+  var clashes = parts.flat_map(part => part.clashes)
+  var witnesses = Map<Variable?, List<Fit>>()
+  for index, symbol in @symbols() {
+    part = parts[index]
+    for feature, term in symbol.terms {
+      earlier: List<Fit> = witnesses.get(term.variable) else []
+      left = @values_left(term, feature, earlier)
+      found = part.values[feature]
+      if not left.any(value => found.has(value)) {
+        // Whatever is named has to account for the values shown.
+        var named = earlier.map(witness => witness.quoted())
+        if allowed_by(earlier, feature) != left { named.push("the rule on line {line}") }
+        need = "{named.join(" with ")} calls for {left.join(" or ")}"
+        clashes.push(
+          "  {feature_names[feature]}: {need}, but {part.quoted()} is {found.join(" or ")}"
+        )
+      } else if term.variable is not none and not left.all(value => found.has(value)) {
+        witnesses[term.variable] = earlier + [copy part]
+      }
+    }
+  }
+
+  left = List.filled_by(feature_names.size, feature => {
+    term = @result.terms[feature]
+    @values_left(term, feature, witnesses.get(term.variable) else [])
+  })
+
+  Fit { words, values: left, clashes: clashes.sorted() }
+}
