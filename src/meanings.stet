@@ -8,6 +8,12 @@ pub type Meaning { pub readonly concept: Text, pub readonly roles: List<Role> }
     every j in 0..i { @roles[j].name < @roles[i].name }
   }
 
+pub spec fn is_in_order(roles: [Role]) -> Bool {
+  every i in 0..roles.size {
+    every j in 0..i { roles[j].name < roles[i].name }
+  }
+}
+
 Meaning is Equal
 
 Meaning is Shown {

@@ -18,15 +18,86 @@ pub fn Pattern.variables(self) -> List<Text> {
   names
 }
 
+// Whether the pattern stands for the meaning, given these bindings. `fill` and `take_apart` are
+// both proved to follow this, and so agree with each other.
+pub spec fn Pattern.gives(self, bindings: Bindings, meaning: Meaning) -> Bool {
+  @gives_from(0, bindings, meaning.concept, meaning.roles)
+}
+
+// Takes off the pattern's roles from position `first` on, and compares what's left with its core.
+spec fn Pattern.gives_from(
+  self,
+  first: Int,
+  bindings: Bindings,
+  concept: Str,
+  roles: [Role],
+) -> Bool {
+  if 0 <= first < @roles.size {
+    (name, inner) = @roles[first]
+    at = roles.find_where(role => role.name == name) else return false
+    filler = roles[at].filler
+    return inner.gives_from(0, bindings, filler.concept, filler.roles)
+      and @gives_from(first + 1, bindings, concept, roles.without(at))
+  }
+
+  match @core {
+    :concept(name) => concept == name and roles.is_empty()
+    :variable(name) =>
+      bindings.get(name) is some(core) and core.concept == concept and core.roles == roles
+  }
+}
+
+pub spec fn includes(larger: Bindings, smaller: Bindings) -> Bool {
+  every name, meaning in smaller { larger.get(name) == meaning }
+}
+
 // Returns none if a role would be filled twice. Every variable has to be bound.
 pub fn Pattern.fill(self, bindings: Bindings) -> Meaning? {
+  claim if result is some(filled) { @gives(bindings, filled) }
+  claim every whole: Meaning {
+    if @gives(bindings, whole) { result == whole }
+  }
+
   var meaning = match @core {
     :concept(name) => Meaning(name)
     :variable(name) => copy (bindings.get(name) else panic("a variable isn't bound"))
   }
 
-  for (name, inner) in @roles {
-    if not meaning.add_role(Role { name, filler: try inner.fill(bindings) }) { return none }
+  for index, (name, inner) in reverse @roles {
+    invariant @gives_from(index, bindings, meaning.concept, meaning.roles)
+    invariant every concept: Text {
+      every roles: List<Role> {
+        if meanings.is_in_order(roles) and @gives_from(index, bindings, concept, roles) {
+          concept == meaning.concept and roles == meaning.roles
+        }
+      }
+    }
+
+    proof roles_can_be_taken_off(self, bindings, index)
+    filler = inner.fill(bindings)
+    prove every concept: Text {
+      every roles: List<Role> {
+        if meanings.is_in_order(roles) and @gives_from(index, bindings, concept, roles) {
+          filler is not none and not meaning.roles.any(had => had.name == name)
+        }
+      }
+    }
+
+    prove every whole: Meaning {
+      if @gives(bindings, whole) {
+        filler is not none and not meaning.roles.any(had => had.name == name)
+      }
+    }
+
+    if not meaning.add_role(Role { name, filler: try filler }) { return none }
+  }
+
+  prove every whole: Meaning {
+    if @gives(bindings, whole) {
+      meanings.is_in_order(whole.roles)
+        and whole.concept == meaning.concept
+        and whole.roles == meaning.roles
+    }
   }
 
   meaning
@@ -34,12 +105,27 @@ pub fn Pattern.fill(self, bindings: Bindings) -> Meaning? {
 
 // Undoes `fill`. There's at most one set of bindings that gives the meaning.
 pub fn Pattern.take_apart(self, meaning: Meaning) -> Bindings? {
+  claim if result is some(found) { @gives(found, meaning) }
+  claim every all: Bindings {
+    @gives(all, meaning) == (result is some(found) and includes(all, found))
+  }
+
   var bindings = Map<Text, Meaning>()
   if @bind(meaning, edit bindings) { bindings } else { none }
 }
 
 fn Pattern.bind(self, take meaning: Meaning, edit bindings: Bindings) -> Bool {
-  for (name, inner) in @roles {
+  claim every all: Bindings {
+    (result and includes(all, bindings))
+      == (includes(all, old bindings) and @gives(all, old meaning))
+  }
+
+  for index, (name, inner) in @roles {
+    invariant every all: Bindings {
+      (includes(all, bindings) and @gives_from(index, all, meaning.concept, meaning.roles))
+        == (includes(all, old bindings) and @gives(all, old meaning))
+    }
+
     filler = meaning.remove_role(name) else return false
     if not inner.bind(filler, edit bindings) { return false }
   }
@@ -47,5 +133,35 @@ fn Pattern.bind(self, take meaning: Meaning, edit bindings: Bindings) -> Bool {
   match @core {
     :concept(name) => meaning == Meaning(name)
     :variable(name) => bindings.get_or_insert(name, meaning) == meaning
+  }
+}
+
+// If a pattern gives a meaning, so does what's left of it without its first few roles.
+proof fn roles_can_be_taken_off(pattern: Pattern, bindings: Bindings, count: Int) {
+  require 0 <= count <= pattern.roles.size
+  decreases count
+
+  claim every whole: Meaning {
+    if pattern.gives(bindings, whole) {
+      any roles: List<Role> {
+        meanings.is_in_order(roles) and pattern.gives_from(count, bindings, whole.concept, roles)
+      }
+    }
+  }
+
+  if count > 0 { roles_can_be_taken_off(pattern, bindings, count - 1) }
+}
+
+// Taking a meaning apart and filling it in again gives that meaning.
+pub proof fn filling_undoes_taking_apart(pattern: Pattern, meaning: Meaning) {
+  claim if pattern.take_apart(meaning) is some(bindings) {
+    if pattern.fill(bindings) returns filled { filled == meaning }
+  }
+}
+
+// Whatever a pattern can be filled in to give can be taken apart, into the meanings that went in.
+pub proof fn taking_apart_undoes_filling(pattern: Pattern, bindings: Bindings) {
+  claim if pattern.fill(bindings) is some(meaning) {
+    pattern.take_apart(meaning) is some(found) and includes(bindings, found)
   }
 }
