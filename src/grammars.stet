@@ -23,6 +23,9 @@ pub type Grammar {
   by_first_category: Map<Text, List<Size>> = Map(),
   by_result: Map<(Text, Text?), List<Size>> = Map(),  // by category, and the concept if it's fixed
 }
+  claim every key, indexes in @by_result {
+    every index in indexes { index < @rules.size and @rules[index].category == key.0 }
+  }
 
 pub fn Grammar.new(take rules: List<Rule>, take lessons: List<Lesson>) -> Grammar {
   var grammar = Grammar { rules, lessons }
@@ -55,6 +58,8 @@ pub fn Grammar.rules_starting_with_category(self, category: Str) -> List<Size> {
 
 // The rules that might make a phrase of this category and concept, in the order of the file.
 pub fn Grammar.rules_making(self, category: Str, concept: Text?, last_lesson: Size) -> List<Size> {
+  claim every index in result { index < @rules.size and @rules[index].category == category }
+
   // None of them comes from a later lesson.
   claim every index in result { index < @rules.size and @rules[index].lesson <= last_lesson }
 
@@ -68,6 +73,11 @@ pub fn Grammar.rules_making(self, category: Str, concept: Text?, last_lesson: Si
 
 // Lessons count from 1.
 pub fn Grammar.lesson_number(self, name: Str) -> Size? {
+  claim match result {
+    some(number) => 1 <= number <= @lessons.size and @lessons[number - 1].name == unicode.nfc(name)
+    none => not @lessons.any(lesson => lesson.name == unicode.nfc(name))
+  }
+
   wanted = unicode.nfc(name)
   (try @lessons.find_where(lesson => lesson.name == wanted)) + 1
 }

@@ -1,4 +1,5 @@
 // A lesson's exercises, with the sentences that answer them.
+import ./derivations { is_taught_sentence }
 import ./grammars { Exercise, Grammar, Mistake }
 import ./readings
 import ./sentences
@@ -8,6 +9,16 @@ pub data Worksheet { lesson: Text, questions: List<Question> }
 
 // Fails if an exercise can't be answered from this lesson and the ones before it.
 pub fn for_lesson(grammar: Grammar, number: Size) -> Worksheet {
+  // Each answer reads back as its exercise's meaning, and uses nothing from a later lesson.
+  claim if succeeds {
+    every question in result.questions {
+      every answer in question.answers {
+        readings.of_text(grammar, answer).has(question.exercise.meaning)
+          and is_taught_sentence(grammar, number, question.exercise.meaning, answer)
+      }
+    }
+  }
+
   lesson = grammar.lessons[number - 1]
   var questions = List<Question>()
   for exercise in lesson.exercises {
