@@ -43,6 +43,7 @@ test "a mistake in the notation is reported with its line" {
     ("feature size: big, big", "3: the value big is given twice"),
     ("word a A", `3: expected some words in straight "quotes"`),
     ("word \"a A\nword \"b\" B", "3: expected a closing quote"),
+    ("word \"a\tb\" A", "3: expected a closing quote"),
     (`word " ?" A`, "3: there's no word between the quotes"),
     (`word "a" noun`, "3: expected a category, which begins with a capital"),
     (`word "a" A[size=big]`, "3: the feature size hasn't been declared above"),

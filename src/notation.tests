@@ -14,6 +14,10 @@ test "long vowels count in a meaning's names too" {
   expect parse_meaning("bala") != parse_meaning("bāla")
 }
 
+test "a meaning can be nested 1,000 deep" {
+  expect complaint("a(b=".repeat(999) + "a" + ")".repeat(999)) == "none"
+}
+
 test "a badly written meaning is refused" {
   expect complaint("") == "expected a meaning"
   expect complaint("see()") == "expected a role's name"

@@ -61,6 +61,14 @@ test "the differences are those of the nearest reading" {
     "  tense: asked for future, but the reply says past",
     "From the lesson: bo lūmo sōl fīm",
   ]
+
+  // Here the nearest is the first one listed.
+  grammar = grammar_file.parse(
+    samples.demo_text + `exercise "Many." means sleep(tense=future, who=child(number=many))`
+  )
+  question = worksheets.for_lesson(grammar, 4).questions[2]
+  expect respond(grammar, question, "zu lūmo sōl fīm").lines[4..]
+    == ["  tense: asked for future, but the reply says past", "From the lesson: bo lūmo sōl fīm"]
 }
 
 test "leaving the listener out is another meaning" {

@@ -1,3 +1,4 @@
+import printf
 import ./grammar_file
 import ./notation { parse_meaning }
 import ./samples
@@ -59,4 +60,42 @@ test "a lesson uses the words and rules up to it, and no later ones" {
   expect for_meaning(grammar, Meaning("hello"), 1) == ["zu"]
   expect for_meaning(grammar, Meaning("hello"), 2) == ["zu", "ba"]
   expect for_meaning(grammar, Meaning("hello"), 3) == ["zu", "ba", "zu lo", "ba lo"]
+}
+
+test "words and lessons that differ only in their long marks are kept apart, both ways" {
+  spellings = ["bala", "bāla", "balā", "bālā"]
+  grammar = grammar_file.parse(
+    spellings.map(word => "lesson {word} word \"{word}\" Sentence means {word}\n").join("")
+  )
+  for index, word in spellings {
+    for typed in [Text(word), word.replace("ā", "a\u{304}")] {
+      expect grammar.lesson_number(typed) == index + 1
+      expect for_meaning(grammar, parse_meaning(typed), 4) == [word]
+      expect readings.of_text(grammar, typed) == [Meaning(word)]
+    }
+  }
+}
+
+// Returns false if the grammar is refused. What's read is the sentence as main would print it.
+fn check_reads_back(first: Str, second: Str) -> Bool {
+  text = "word \"{first}\" Call rule Sentence = Call \"{second}\" Call means hello"
+  grammar = grammar_file.parse(text) catch _ { return false }
+  made = for_meaning(grammar, Meaning("hello"), 0)
+  expect made.size == 1
+  expect readings.of_text(grammar, printf.replace_control_chars(made[0])) == [Meaning("hello")]
+  true
+}
+
+test "a printed sentence reads back, whichever character begins or ends its words" {
+  var accepted_count = 0
+  for code in 0..0x2200 {
+    letter = Char.of(u32(code)) else continue
+    if check_reads_back("{letter}b", "a{letter}") { accepted_count += 1 }
+  }
+
+  expect accepted_count > 0x2100
+}
+
+test "a printed sentence reads back, however its words are spelled" (first: Text, second: Text) {
+  _ = check_reads_back(first, second)
 }

@@ -5,8 +5,13 @@ test "capitals, spacing and punctuation don't matter" {
   expect keys(" … ").is_empty()
 }
 
+test "each punctuation mark ends a word" {
+  for mark in `.,;:!?"“”()…`.chars { expect keys("zu{mark}lo") == ["zu", "lo"] }
+}
+
 test "apostrophes and hyphens are part of a word" {
   expect keys("v’ale v'ale vale sel-sel") == ["v'ale", "v'ale", "vale", "sel-sel"]
+  expect keys("‘ale") == ["'ale"]
 }
 
 test "a word is shown as it was typed" {
