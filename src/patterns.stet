@@ -63,6 +63,8 @@ pub fn Pattern.fill(self, bindings: Bindings) -> Meaning? {
     :variable(name) => copy (bindings.get(name) else panic("a variable isn't bound"))
   }
 
+  // Going backward undoes `gives_from` a role at a time. What's built so far fits the rest of the
+  // pattern, and nothing else does.
   for index, (name, inner) in reverse @roles {
     invariant @gives_from(index, bindings, meaning.concept, meaning.roles)
     invariant every concept: Text {
@@ -75,17 +77,13 @@ pub fn Pattern.fill(self, bindings: Bindings) -> Meaning? {
 
     proof roles_can_be_taken_off(self, bindings, index)
     filler = inner.fill(bindings)
+
+    // If any meaning fits, neither way of giving up below is taken.
     prove every concept: Text {
       every roles: List<Role> {
         if meanings.is_in_order(roles) and @gives_from(index, bindings, concept, roles) {
           filler is not none and not meaning.roles.any(had => had.name == name)
         }
-      }
-    }
-
-    prove every whole: Meaning {
-      if @gives(bindings, whole) {
-        filler is not none and not meaning.roles.any(had => had.name == name)
       }
     }
 

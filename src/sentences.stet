@@ -50,14 +50,11 @@ fn Maker.phrases_for(edit self, goal: Goal) -> List<Phrase> {
   var found = Set<Phrase>()
   grammar = @grammar
   for index in grammar.rules_making(goal.category, goal.meaning?.concept, @last_lesson) {
-    invariant identical(@grammar, grammar) and @last_lesson == old @last_lesson
     invariant every phrase in found { can_say(@taught(), goal, phrase.text) }
 
     rule = grammar.rules[index]
     bindings = bindings_for(rule, goal.meaning) else continue
     for draft in @drafts_for(rule, bindings) {
-      invariant every phrase in found { can_say(@taught(), goal, phrase.text) }
-
       text = draft.pieces.join(" ")
       proof derivations.rule_makes_phrase(@taught(), goal, rule, bindings, draft.pieces, text)
       found.add(Phrase { features: rule.phrase_features(draft.agreement), text })
