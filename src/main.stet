@@ -62,6 +62,14 @@ fn lesson_number(grammar: Grammar, name: Str) -> Size {
 }
 
 fn last_lesson_for(grammar: Grammar, lesson: Text?) -> Size {
+  claim if succeeds {
+    if lesson is some(name) {
+      grammar.lesson_number(name) == result
+    } else {
+      result == grammar.lessons.size
+    }
+  }
+
   if lesson is some(name) { lesson_number(grammar, name) } else { grammar.lessons.size }
 }
 

@@ -9,6 +9,12 @@ pub data Worksheet { lesson: Text, questions: List<Question> }
 
 // Fails if an exercise can't be answered from this lesson and the ones before it.
 pub fn for_lesson(grammar: Grammar, number: Size) -> Worksheet {
+  // The questions are that lesson's exercises, in order.
+  claim if succeeds {
+    result.questions.map(question => copy question.exercise)
+      == grammar.lessons[number - 1].exercises
+  }
+
   // Each answer reads back as its exercise's meaning, and uses nothing from a later lesson.
   claim if succeeds {
     every question in result.questions {
