@@ -16,6 +16,7 @@
 3. Every reading that the grammar gives a reply is shown, and no other.
 4. A reply that the grammar doesn't cover is called unrecognized, and never wrong.
 5. Features are only said to clash if the reply has no reading, and the values shown really differ.
+   No word is said to call for less than it allows, unless what else narrowed it is named too.
 6. A lesson's sentences use only the words and rules of that lesson and the ones before it.
 7. All words and rules come from the teachers' file. The demonstration's words are invented.
 
@@ -28,6 +29,10 @@
 - Names of categories, features, lessons and meanings do depend on capitals.
 - Readings are listed alphabetically, and so are a meaning's roles.
 - If several fits have equally few clashes, the clashes of just one are shown.
+- A rule's parts are compared from left to right, and one that clashes has no effect on those after
+  it. So a first word that disagrees with two later ones counts as two clashes.
+- A clash names the earlier words that narrowed the feature. It names the rule's line too, unless the
+  first of those words allows nothing that the rule doesn't.
 - When a reply means something else, practice lists how its nearest reading differs.
 - Practice gives no score and saves nothing. Its summary counts unrecognized replies apart.
 - An exercise that its lessons can't answer stops `check`, and stops `practice` before it begins.
