@@ -44,6 +44,22 @@ test "a word isn't blamed for a value that only the rule excludes" {
     == ["  number: {source}, but \"fīm\" is many"]
 }
 
+test "a word isn't blamed for a value that a rule around it excludes" {
+  grammar = grammar_file.parse("""
+    feature number: one, two, many
+    word "sōl" Article[number=two|many]
+    word "fīm" Noun[number=many]
+    rule Few[number=?n:one|two] = Article[number=?n]
+    rule Sentence = Few[number=?n] Noun[number=?n] means ?n
+    rule Sentence = Noun[number=?n] Few[number=?n] means ?n
+    """)
+  (reply, clash) = each(
+    ("sōl fīm", `"sōl" (by the rule on line 4) calls for two, but "fīm" is many`),
+    ("fīm sōl", `"fīm" calls for many, but "sōl" (by the rule on line 4) is two`),
+  )
+  expect describe(interpret(grammar, reply), reply)[1..] == ["  number: {clash}"]
+}
+
 test "a word without its long mark isn't the word" {
   expect answer("zu Lumo vi lumo zavi") == [
     "Unrecognized: this grammar doesn't cover the reply, so it can't judge it.",
