@@ -149,3 +149,29 @@ test "the clashes shown are those of a closest fit, with its own words and value
 
   expect choice_count > 150  // If all fits were as close, any of them would pass.
 }
+
+// This goes by what a learner would read, and doesn't use the model's account of clashes.
+test "a word is shown with all of its values, apart from those that a named rule excludes" {
+  set_time_limit(120s)
+  var word_count = 0
+  for seed in 0..grammar_count {
+    (toy, grammar) = accepted_grammar(seed)
+    for text in model.all_short_texts() {
+      verdict = replies.interpret(grammar, text)
+      if verdict is not :clashed(_) { continue }
+      for line in replies.describe(verdict, text)[1..] {
+        (feature, some(sides)) = line.trim().cut(':') else panic("a clash names its feature")
+        for side in sides.split_text(", but") {
+          [_, quoted, said] = side.split('"').list() else continue
+          if quoted.contains(" ") { continue }
+          named_lines = words.keys(said).filter_map(word => word.to_int())
+          expect toy.values_by_entry(quoted, feature, named_lines)
+            .any(values => values.all(value => words.keys(said).has(value)))
+          word_count += 1
+        }
+      }
+    }
+  }
+
+  expect word_count > 2 * grammar_count
+}

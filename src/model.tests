@@ -192,6 +192,8 @@ pub fn Toy.written(self) -> Text {
   text
 }
 
+fn line_of(rule_index: Size) -> Int { 2 * rule_index + 4 }
+
 fn all_settings() -> List<List<Text>> { values.flat_map(f => values.map(g => [copy f] + [copy g])) }
 
 fn ToyRule.assignments(self) -> List<Assignment> {
@@ -381,6 +383,24 @@ pub fn Toy.is_sound(self) -> Bool {
   not (asks_for_missing_feature or is_endless or @rules.any(rule => rule.has_useless_variable()))
 }
 
+fn ToyRule.allows_everywhere(self, feature: Size, value: Str) -> Bool {
+  (@symbols() + [copy @result]).all(symbol => symbol.terms[feature].allowed?.has(value) else true)
+}
+
+// For each of a word's entries, the values that neither it nor a rule on one of the lines excludes.
+pub fn Toy.values_by_entry(self, word: Str, feature_name: Str, lines: [Int]) -> List<List<Text>> {
+  feature = feature_names.find(feature_name) else panic("it's one of the features")
+  var named = List<ToyRule>()
+  for index, rule in @rules {
+    if lines.has(line_of(index)) { named.push(rule) }
+  }
+
+  entries = @rules.filter(rule => rule.pieces is [:words([only])] and only == word)
+  entries.map(entry => values.filter(value => {
+    (named + [copy entry]).all(rule => rule.allows_everywhere(feature, value))
+  }))
+}
+
 // One way to group some words as a phrase, whether or not their features agree. It has the values
 // that each feature is left with, and a line for each clash.
 pub data Fit { words: List<Text>, values: List<List<Text>>, clashes: List<Text> }
@@ -391,7 +411,7 @@ pub fn Toy.fits(self, category: Str, words: [Text]) -> List<Fit> {
   for index, rule in @rules {
     if rule.result.category != category { continue }
     for parts in @ways_to_cover(rule.pieces, words) {
-      fits.push(rule.fit(line: 2 * index + 4, words: words, parts: parts))
+      fits.push(rule.fit(line: line_of(index), words: words, parts: parts))
     }
   }
 
