@@ -33,6 +33,8 @@
   it. So a first word that disagrees with two later ones counts as two clashes.
 - A clash names the earlier words that narrowed the feature. It names the rule's line too, unless the
   first of those words allows nothing that the rule doesn't.
+- If a rule with just one part narrowed a quoted word, its line follows the quote, as in
+  `"sōl" (by the rule on line 4) is two`.
 - When a reply means something else, practice lists how its nearest reading differs.
 - Practice gives no score and saves nothing. Its summary counts unrecognized replies apart.
 - An exercise that its lessons can't answer stops `check`, and stops `practice` before it begins.

@@ -3,23 +3,30 @@
 import ./charts { Build, Chart, Span }
 import ./features { Choice, Features, choice_of, common_values }
 import ./grammars { Grammar }
-import ./rules { Agreement }
+import ./rules { Agreement, Part, Rule }
+
+// A phrase on one side of a clash. A rule with just one part adds no word, so the quoted words
+// don't show it. `lines` has each such rule that left them with fewer values, innermost first.
+pub data Quote { span: Span, lines: List<Int> }
 
 // What a rule needs of one feature. Its values are those that the earlier phrases in `because_of`
 // and the rule on `line` all allow. There's no line if the first of those phrases allows nothing
 // that the rule doesn't.
-pub data Need { choice: Choice, line: Int?, because_of: List<Span> = [] }
+pub data Need { choice: Choice, line: Int?, because_of: List<Quote> = [] }
 
-pub type Clash { pub readonly need: Need, pub readonly found: Choice, pub readonly found_in: Span }
+pub type Clash { pub readonly need: Need, pub readonly found: Choice, pub readonly found_in: Quote }
   // Both sides are about the same feature, and no value would suit them both.
   claim @found.feature == @need.choice.feature
   claim every value in @need.choice.values { not @found.values.has(value) }
 
-// The fewest clashes with which a span can have each set of features.
-type Fits = Map<Features, List<Clash>>
+// One way to build a span. `lines_by_feature` has the lines to give if the span is quoted.
+type Fit { clashes: List<Clash> = [], lines_by_feature: Map<Text, List<Int>> = Map() }
+
+// For each set of features that a span can have, a fit with the fewest clashes.
+type Fits = Map<Features, Fit>
 
 // A rule partway through its parts, with a need for each of its slots.
-type Trial { needs: List<Need>, clashes: List<Clash> = [] }
+type Trial { needs: List<Need>, fit: Fit = Fit {} }
 
 // Returns the clashes in the sentence that fits the words with the fewest. It's empty if no
 // sentence has their shape, or if one fits without any.
@@ -29,7 +36,7 @@ pub fn fewest(grammar: Grammar, keys: [Text]) -> List<Clash> {
   var fits = Map<Span, Fits>()
   for span in chart.spans_within(top) { fits[span] = fits_at(grammar, chart.builds_of(span), fits) }
 
-  options = fits_of(fits, top).values()
+  options = fits_of(fits, top).map((_, fit) => copy fit.clashes)
   options.min_by(clashes => clashes.size) else panic("every span fits somehow")
 }
 
@@ -38,19 +45,19 @@ fn fits_of(fits: Map<Span, Fits>, span: Span) -> read Fits {
 }
 
 fn fits_at(grammar: Grammar, builds: [Build], smaller: Map<Span, Fits>) -> Fits {
-  var best = Map<Features, List<Clash>>()
+  var best = Map<Features, Fit>()
   for build in builds {
     rule = grammar.rules[build.rule]
     needs = rule.slots.map(choice => Need { choice, line: rule.line })
     var trials: List<Trial> = [Trial { needs }]
     for index, part in rule.parts() {
       span = build.parts[index]
-      trials = best_continuations(trials, part.slots, span, fits_of(smaller, span))
+      trials = best_continuations(trials, rule, part, span, fits_of(smaller, span))
     }
 
     for trial in trials {
-      edit kept = best.get_or_insert(rule.phrase_features(trial.agreement()), trial.clashes)
-      if trial.clashes.size < kept.size { kept = trial.clashes }
+      edit kept = best.get_or_insert(rule.phrase_features(trial.agreement()), trial.fit)
+      if trial.fit.clashes.size < kept.clashes.size { kept = trial.fit }
     }
   }
 
@@ -59,34 +66,67 @@ fn fits_at(grammar: Grammar, builds: [Build], smaller: Map<Span, Fits>) -> Fits 
 
 // Of the trials that leave the slots alike, only one with the fewest clashes is worth going on
 // with.
-fn best_continuations(trials: [Trial], slots: [Size], span: Span, fits: Fits) -> List<Trial> {
+fn best_continuations(
+  trials: [Trial],
+  rule: Rule,
+  part: Part,
+  span: Span,
+  fits: Fits,
+) -> List<Trial> {
   var best = Map<Agreement, Trial>()
   for trial in trials {
-    for features, inner_clashes in fits {
+    for features, inner in fits {
       var next = copy trial
-      next.clashes.extend(inner_clashes)
-      for slot in slots {
-        if next.needs[slot].meet(span, features) is some(clash) { next.clashes.push(clash) }
+      next.fit.clashes.extend(inner.clashes)
+      for slot in part.slots {
+        edit need = next.needs[slot]
+        quote = Quote { span, lines: inner.lines_for(need.choice.feature) }
+        if need.meet(quote, features) is some(clash) { next.fit.clashes.push(clash) }
+      }
+
+      if rule.items.size == 1 {
+        for slot in rule.phrase_slots {
+          left = next.needs[slot].choice
+          next.fit.lines_by_feature[left.feature] = lines_behind(rule, slot, left, features, inner)
+        }
       }
 
       edit kept = best.get_or_insert(next.agreement(), next)
-      if next.clashes.size < kept.clashes.size { kept = next }
+      if next.fit.clashes.size < kept.fit.clashes.size { kept = next }
     }
   }
 
   best.values()
 }
 
+fn Fit.lines_for(self, feature: Str) -> List<Int> { @lines_by_feature.get(feature) else [] }
+
+// The rules that account for the values `left` in a slot of a rule with one part.
+fn lines_behind(
+  rule: Rule,
+  slot: Size,
+  left: Choice,
+  part_features: [Choice],
+  part: Fit,
+) -> List<Int> {
+  inner_lines = part.lines_for(left.feature)
+  keeps_all = choice_of(part_features, left.feature) is some(had)
+    and had.values.all(value => left.values.has(value))
+  if keeps_all and inner_lines.is_empty() { return [] }
+  if left == rule.slots[slot] { return [rule.line] }  // This rule accounts for them by itself.
+  if keeps_all { inner_lines } else { inner_lines + [rule.line] }
+}
+
 fn Trial.agreement(self) -> Agreement { @needs.map(need => copy need.choice) }
 
 // Narrows the need to what a phrase allows. After a clash it stays as it was.
-fn Need.meet(edit self, span: Span, features: [Choice]) -> Clash? {
+fn Need.meet(edit self, quote: Quote, features: [Choice]) -> Clash? {
   found = try choice_of(features, @choice.feature)
   common = common_values(@choice.values, found.values)
-    else return Clash { need: self, found, found_in: span }
+    else return Clash { need: self, found, found_in: quote }
   if common.size < @choice.values.size {
     if @because_of.is_empty() and common.size == found.values.size { @line = none }
-    @because_of.push(span)
+    @because_of.push(quote)
   }
 
   @choice.values = common

@@ -6,8 +6,8 @@ import ./words
 fn outline(grammar: Grammar, text: Str) -> List<Text> {
   keys = words.keys(text)
   fewest(grammar, keys).map(clash => {
-    earlier = clash.need.because_of.map(span => keys[span.start..span.end].join(" "))
-    later = keys[clash.found_in.start..clash.found_in.end].join(" ")
+    earlier = clash.need.because_of.map(quote => keys[quote.span.start..quote.span.end].join(" "))
+    later = keys[clash.found_in.span.start..clash.found_in.span.end].join(" ")
     "{clash.found.feature}: {earlier.join("+")}/{later}"
   })
 }

@@ -402,8 +402,13 @@ pub fn Toy.values_by_entry(self, word: Str, feature_name: Str, lines: [Int]) -> 
 }
 
 // One way to group some words as a phrase, whether or not their features agree. It has the values
-// that each feature is left with, and a line for each clash.
-pub data Fit { words: List<Text>, values: List<List<Text>>, clashes: List<Text> }
+// that each feature is left with, the one-part rules to blame for those, and a line for each clash.
+pub data Fit {
+  words: List<Text>,
+  values: List<List<Text>>,
+  blamed: List<List<Int>>,
+  clashes: List<Text>,
+}
 
 // Lists every grouping, and drops none along the way for having too many clashes.
 pub fn Toy.fits(self, category: Str, words: [Text]) -> List<Fit> {
@@ -450,7 +455,13 @@ fn ToyRule.values_left(self, term: Term, feature: Size, witnesses: [Fit]) -> Lis
     .filter(value => (linked + [copy term]).all(other => other.allowed?.has(value) else true))
 }
 
-fn Fit.quoted(self) -> Text { "\"{@words.join(" ")}\"" }
+fn Fit.quoted(self, feature: Size) -> Text {
+  quote = "\"{@words.join(" ")}\""
+  lines = @blamed[feature].map(line => "{line}")
+  if lines.is_empty() { return quote }
+  plural = if lines.size > 1 { "s" } else { "" }
+  "{quote} (by the rule{plural} on line{plural} {lines.join(" and ")})"
+}
 
 // Goes through the parts from left to right. One that clashes has no effect on those after it.
 fn ToyRule.fit(self, line: Int, words: [Text], parts: [Fit]) -> Fit {
@@ -464,11 +475,11 @@ fn ToyRule.fit(self, line: Int, words: [Text], parts: [Fit]) -> Fit {
       found = part.values[feature]
       if not left.any(value => found.has(value)) {
         // Whatever is named has to account for the values shown.
-        var named = earlier.map(witness => witness.quoted())
+        var named = earlier.map(witness => witness.quoted(feature))
         if allowed_by(earlier, feature) != left { named.push("the rule on line {line}") }
         need = "{named.join(" with ")} calls for {left.join(" or ")}"
         clashes.push(
-          "  {feature_names[feature]}: {need}, but {part.quoted()} is {found.join(" or ")}"
+          "  {feature_names[feature]}: {need}, but {part.quoted(feature)} is {found.join(" or ")}"
         )
       } else if term.variable is not none and not left.all(value => found.has(value)) {
         witnesses[term.variable] = earlier + [copy part]
@@ -481,5 +492,19 @@ fn ToyRule.fit(self, line: Int, words: [Text], parts: [Fit]) -> Fit {
     @values_left(term, feature, witnesses.get(term.variable) else [])
   })
 
-  Fit { words, values: left, clashes: clashes.sorted() }
+  var blamed: List<List<Int>> = [[], []]
+  if @pieces is [:phrase(_)] {
+    for feature, term in @result.terms {
+      blamed[feature] = parts[0].blamed[feature]
+      if parts[0].values[feature].any(value => not left[feature].has(value)) {
+        blamed[feature].push(line)
+      }
+
+      if not blamed[feature].is_empty() and @values_left(term, feature, []) == left[feature] {
+        blamed[feature] = [line]
+      }
+    }
+  }
+
+  Fit { words, values: left, blamed, clashes: clashes.sorted() }
 }

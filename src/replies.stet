@@ -1,7 +1,6 @@
 // Decides what to say about a learner's reply. The grammar is only part of the language, so nothing
 // here ever calls a reply wrong.
-import ./charts { Span }
-import ./clashes { Clash }
+import ./clashes { Clash, Quote }
 import ./grammars { Grammar }
 import ./meanings { Meaning }
 import ./readings
@@ -83,13 +82,18 @@ fn reading_line(meaning: Meaning) -> Text { "  {meaning}" }
 
 fn clash_line(clash: Clash, typed: [Word]) -> Text {
   need = clash.need
-  var sources = need.because_of.map(span => quote(span, typed))
+  var sources = need.because_of.map(quote => quote_text(quote, typed))
   if need.line is some(line) { sources.push("the rule on line {line}") }
   needed = "{sources.join(" with ")} calls for {need.choice.values_text()}"
-  found = "{quote(clash.found_in, typed)} is {clash.found.values_text()}"
+  found = "{quote_text(clash.found_in, typed)} is {clash.found.values_text()}"
   "  {clash.found.feature}: {needed}, but {found}"
 }
 
-fn quote(span: Span, typed: [Word]) -> Text {
-  "\"{typed[span.start..span.end].map(word => copy word.typed).join(" ")}\""
+fn quote_text(quote: Quote, typed: [Word]) -> Text {
+  phrase = typed[quote.span.start..quote.span.end].map(word => copy word.typed).join(" ")
+  match quote.lines {
+    [] => "\"{phrase}\""
+    [line] => "\"{phrase}\" (by the rule on line {line})"
+    else => "\"{phrase}\" (by the rules on lines {quote.lines.map(line => "{line}").join(" and ")})"
+  }
 }

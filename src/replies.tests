@@ -60,6 +60,24 @@ test "a word isn't blamed for a value that a rule around it excludes" {
   expect describe(interpret(grammar, reply), reply)[1..] == ["  number: {clash}"]
 }
 
+test "of the rules around a word, just those that account for its values are named" {
+  (inner, outer, found) = each(
+    ("?n", "?n", `"sōl" is b or c or d`),
+    ("?n:a|b|c", "?n", `"sōl" (by the rule on line 3) is b or c`),
+    ("?n:a|b|c", "?n:b|d", `"sōl" (by the rules on lines 3 and 4) is b`),
+    ("?n:a|b|c", "?n:b", `"sōl" (by the rule on line 4) is b`),
+  )
+  grammar = grammar_file.parse("""
+    feature f: a, b, c, d
+    word "sōl" Word[f=b|c|d]
+    rule Inner[f={inner}] = Word[f=?n]
+    rule Outer[f={outer}] = Inner[f=?n]
+    rule Sentence = Outer[f=a] means yes
+    """)
+  expect describe(interpret(grammar, "sōl"), "sōl")[1..]
+    == ["  f: the rule on line 5 calls for a, but {found}"]
+}
+
 test "a word without its long mark isn't the word" {
   expect answer("zu Lumo vi lumo zavi") == [
     "Unrecognized: this grammar doesn't cover the reply, so it can't judge it.",
