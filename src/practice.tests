@@ -84,6 +84,12 @@ test "leaving the listener out is another meaning" {
   }
 }
 
+test "a reply gets the credit whatever its punctuation" {
+  reply =
+    each("Zu dāsi—sel bāla.", "zu dāsi - sel bāla", "zu [dāsi] sel bāla", "«Zu dāsi sel bāla»")
+  expect feedback(1, 0, reply).outcome == :as_asked
+}
+
 test "a missing long mark can change the meaning" {
   expect feedback(1, 0, "zu dāsi sel bala").lines
     .has("  who: asked for bird, but the reply says fish")
