@@ -9,6 +9,27 @@ test "each punctuation mark ends a word" {
   for mark in `.,;:!?"“”()…`.chars { expect keys("zu{mark}lo") == ["zu", "lo"] }
 }
 
+// These can be written for a glottal stop, a hyphen or a long mark.
+const spelling_marks = "'‘’‛′＇-‐‑·‾﹉﹊﹋﹌"
+
+test "all of Unicode's punctuation is ignored, unless it could be part of a word's spelling" {
+  var mark_count = 0
+  for code in 0..0x20000 {
+    mark = Char.of(u32(code)) else continue
+    if not unicode.category(mark).label.starts_with("P") { continue }
+    expect keys("zu {mark} lo") == ["zu", "lo"]
+    if spelling_marks.contains("{mark}") {
+      expect keys("lo{mark}") is [key] and key != "lo"
+    } else {
+      expect keys("{mark}zu{mark}lo{mark}") == ["zu", "lo"]
+    }
+
+    mark_count += 1
+  }
+
+  expect mark_count > 800
+}
+
 test "apostrophes and hyphens are part of a word" {
   expect keys("v’ale v'ale vale sel-sel") == ["v'ale", "v'ale", "vale", "sel-sel"]
   expect keys("‘ale") == ["'ale"]
