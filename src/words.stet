@@ -5,10 +5,18 @@ import unicode
 // `typed` is for showing, and `key` is for comparing.
 pub data Word { typed: Text, key: Text }
 
-// Apostrophes and hyphens aren't listed, because some dialects spell words with them.
+// Some dialects spell words with apostrophes and hyphens. A raised dot or an overline may be meant
+// as a long mark, so it mustn't be ignored either.
+const word_punctuation = "'‘’‛′＇-‐‑·‾﹉﹊﹋﹌"
+
+fn is_punctuation(c: Char) -> Bool { unicode.category(c).label.starts_with("P") }
+
 fn is_separator(c: Char) -> Bool {
-  c.is_space() or c is '.' | ',' | ';' | ':' | '!' | '?' | '"' | '“' | '”' | '(' | ')' | '…'
+  c.is_space() or (is_punctuation(c) and not word_punctuation.chars.has(c))
 }
+
+// A hyphen or an apostrophe on its own is just punctuation.
+fn is_word(typed: Str) -> Bool { typed.chars.any(c => not is_punctuation(c)) }
 
 // Evens out capitals, the curled apostrophes that phones put in, and the two ways that Unicode has
 // to write a marked letter. It must never remove a mark, as the usual search foldings do.
@@ -18,7 +26,7 @@ fn key_of(typed: Str) -> Text {
 
 pub fn split(text: Str) -> List<Word> {
   unicode.split_where(text, is_separator)
-    .filter(typed => not typed.is_empty())
+    .filter(is_word)
     .map(typed => Word { typed, key: key_of(typed) })
 }
 
