@@ -90,6 +90,16 @@ test "a reply gets the credit whatever its punctuation" {
   expect feedback(1, 0, reply).outcome == :as_asked
 }
 
+test "a reply that looks just like the lesson's answer gets the credit" {
+  // A soft hyphen and a zero-width space, as in a word that was pasted from a web page.
+  (taught, typed) = each(("bā\u{ad}la", "bāla"), ("bāla", "bāla\u{200b}"))
+  grammar = grammar_file.parse(
+    "word \"{taught}\" Sentence means bird lesson one exercise \"A bird!\" means bird"
+  )
+  question = worksheets.for_lesson(grammar, 1).questions[0]
+  expect respond(grammar, question, typed).outcome == :as_asked
+}
+
 test "a missing long mark can change the meaning" {
   expect feedback(1, 0, "zu dāsi sel bala").lines
     .has("  who: asked for bird, but the reply says fish")
