@@ -35,6 +35,19 @@ test "apostrophes and hyphens are part of a word" {
   expect keys("‘ale") == ["'ale"]
 }
 
+test "no invisible character changes the words, wherever it is" {
+  letters = "zu - ba\u{304}la.".char_list().map(letter => "{letter}")
+  var invisible_count = 0
+  for code in 0..0x110000 {
+    invisible = Char.of(u32(code)) else continue
+    if not unicode.is_default_ignorable(invisible) { continue }
+    expect keys("{invisible}" + letters.join("{invisible}") + "{invisible}") == ["zu", "bāla"]
+    invisible_count += 1
+  }
+
+  expect invisible_count > 4000
+}
+
 test "a word is shown as it was typed" {
   expect split("BA\u{304}la!") == [Word { typed: "BA\u{304}la", key: "bāla" }]
 }
