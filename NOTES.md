@@ -23,6 +23,7 @@
 ## Other rules that a user would notice
 - An apostrophe or a hyphen is part of a word, and a curled apostrophe is the same as a straight one.
   A raised dot or an overline is part of a word too. On their own, all of these are just punctuation.
+- An invisible character, such as a soft hyphen, is ignored when words are compared.
 - A letter followed by a combining macron is the same as the single marked letter. No other mark,
   such as two dots, stands in for it.
 - An unknown word gets no "did you mean", since that would compare words without their marks.

@@ -15,13 +15,19 @@ fn is_separator(c: Char) -> Bool {
   c.is_space() or (is_punctuation(c) and not word_punctuation.chars.has(c))
 }
 
+// Pasted text can hold characters that nobody sees, such as a soft hyphen.
+fn is_visible(c: Char) -> Bool { not unicode.is_default_ignorable(c) }
+
 // A hyphen or an apostrophe on its own is just punctuation.
-fn is_word(typed: Str) -> Bool { typed.chars.any(c => not is_punctuation(c)) }
+fn is_word(typed: Str) -> Bool {
+  typed.chars.any(c => is_visible(c) and not is_punctuation(c))
+}
 
 // Evens out capitals, the curled apostrophes that phones put in, and the two ways that Unicode has
 // to write a marked letter. It must never remove a mark, as the usual search foldings do.
 fn key_of(typed: Str) -> Text {
-  unicode.nfc(unicode.lower_simple(unicode.nfd(typed))).replace("’", "'").replace("‘", "'")
+  visible = unicode.split_where(typed, c => not is_visible(c)).join("")
+  unicode.nfc(unicode.lower_simple(unicode.nfd(visible))).replace("’", "'").replace("‘", "'")
 }
 
 pub fn split(text: Str) -> List<Word> {
