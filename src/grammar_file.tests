@@ -33,6 +33,11 @@ test "a file that was saved on Windows reads the same" {
   expect parse("\u{feff}" + text.replace("\n", "\r\n")).rules == parse(text).rules
 }
 
+test "a comment ends at a soft line break" {
+  text = "word \"zu\" Sentence means yes  # a comment\u{2028}word \"bo\" Sentence means no\n"
+  expect parse(text).rules.size == 2
+}
+
 test "a mistake in the notation is reported with its line" {
   (text, expected) = each(
     (`wrod "a" A`, "3: expected feature, lesson, word, rule or exercise"),
