@@ -33,6 +33,12 @@ test "a file that was saved on Windows reads the same" {
   expect parse("\u{feff}" + text.replace("\n", "\r\n")).rules == parse(text).rules
 }
 
+test "every kind of line break gives the same rules, on the same lines" {
+  line_break = each("\r", "\u{b}", "\u{c}", "\u{85}", "\u{2028}", "\u{2029}")
+  text = declared + sample
+  expect parse(text.replace("\n", line_break)).rules == parse(text).rules
+}
+
 test "a comment ends at a soft line break" {
   text = "word \"zu\" Sentence means yes  # a comment\u{2028}word \"bo\" Sentence means no\n"
   expect parse(text).rules.size == 2
