@@ -22,8 +22,18 @@ type Slots { choices: List<Choice> = [], by_variable: Map<Text, Size> = Map() }
 
 const keyword_letters = ascii_set_where(c => c is 'a'..='z')
 
+// The scanner only ends a comment, and counts a line, at a line feed.
+fn with_line_feeds(file: Str) -> Text {
+  var text = Text(file)
+  for line_break in ["\r\n", "\r", "\u{b}", "\u{c}", "\u{85}", "\u{2028}", "\u{2029}"] {
+    text = text.replace(line_break, "\n")
+  }
+
+  text
+}
+
 pub fn parse(file: Str) -> Grammar fails Mistake {
-  text = file.trim_prefix("\u{feff}")
+  text = with_line_feeds(file.trim_prefix("\u{feff}"))
   var reader = Reader {
     input: scan.new(text, scan.Comments { line: "#" }),
     lines: scan.LineIndex.new(text),
