@@ -1,10 +1,13 @@
 // A short answer mustn't cost as much as listing everything that could have gone into it.
+import random { Rng }
 import tasks
 import ./grammar_file
 import ./notation { parse_meaning }
+import ./readings
 import ./replies
 import ./samples
 import ./sentences
+import ./worksheets
 
 const small = tasks.Limits { memory: 64 << 20 }
 
@@ -29,4 +32,67 @@ test "a clash beside a long list is found in little memory" {
   })
 
   expect lines[1..] == [`  object: the rule on line 29 calls for no, but "fēlu" is yes`]
+}
+
+type ListSize = Int where 1 <= it <= 24
+
+// Returns a list's words, and its meaning for one way of grouping them.
+fn random_list(edit rng: Rng, size: Int) -> (Text, Text) {
+  if size == 1 {
+    return if rng.chance(0.8) { ("vi", "me(number=one)") } else { ("sōl fīm", "child(number=two)") }
+  }
+
+  left_size = 1 + rng.below(size - 1)
+  left = random_list(edit rng, left_size)
+  right = random_list(edit rng, size - left_size)
+  ("{left.0} sa {right.0}", "and(left={left.1}, right={right.1})")
+}
+
+test "an exercise is answered in little memory, however it groups a list" (
+  seed: Int,
+  size: ListSize,
+) {
+  var rng = random.new(seed)
+  (list, who) = random_list(edit rng, size)
+  answers = tasks.isolated(limits: small, () => {
+    exercise = "\nexercise \"Say it.\" means sing(tense=past, who={who})"
+    grammar = grammar_file.parse(samples.demo_text + list_rule + exercise)
+    copy worksheets.for_lesson(grammar, 4).questions[2].answers
+  })
+
+  expect answers == ["zu dāsi {list}"]
+}
+
+test "readings that come to nothing take little memory, whatever rules them out" {
+  list = "vi" + " sa vi".repeat(23)
+  (reply, count) = each(
+    ("zu fēlu {list}", 0),  // The rule excludes the verb.
+    ("zu fēlu {list} di sel fīm", 0),  // Two words disagree after the list.
+    ("zu dāsi {list} sa sel fīm", 0),  // Two words disagree inside it.
+    ("zu dāsi {list} sa sel fim dōl sis", 0),  // One of its items fills a role twice.
+    ("zu dāsi {list} bo", 0),  // The last word fills a role that's filled in every grouping.
+    ("zu sibo {list}", 1),  // Only the rule that doesn't group the list applies.
+  )
+  found = tasks.isolated(limits: small, () => {
+    grammar = grammar_file.parse(
+      samples.demo_text + list_rule + """
+
+        rule NounPhrase = ?x:NounPhrase "bo" means ?x(left=nothing, number=one)
+        rule Sentence = "zu sibo {list}" means chant
+        """
+    )
+    readings.of_text(grammar, reply)
+  })
+
+  expect found.size == count
+}
+
+test "a meaning that holds many features is read in little memory" {
+  names = List.filled_by(16, index => "f{index}")
+  declared = names.map(name => "feature {name}: a, b, c\n").join("")
+  fixed = names.map(name => "{name}=b").join(", ")
+  open = names.map(name => "{name}=?{name}").join(", ")
+  text = declared + "word \"zu\" Word[{fixed}] rule Sentence = Word[{open}] means all({open})"
+  found = tasks.isolated(limits: small, () => readings.of_text(grammar_file.parse(text), "zu"))
+  expect found == [parse_meaning("all({fixed})")]
 }
