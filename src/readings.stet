@@ -3,10 +3,13 @@ import ./charts { Chart, Span }
 import ./features { Features }
 import ./grammars { Grammar }
 import ./meanings { Meaning }
-import ./rules { Attempt, Part }
+import ./patterns { Bindings }
+import ./rules { Agreement, Part }
 import ./words
 
 type Phrase { features: Features, meaning: Meaning? }
+
+type Attempt { agreement: Agreement, bindings: Bindings }
 
 // Returns each meaning once, in alphabetical order.
 pub fn of_text(grammar: Grammar, text: Str) -> List<Meaning> {
@@ -34,7 +37,7 @@ fn phrases_at(
   for build in chart.builds_of(span) {
     if build.parts.any(part => phrases_of(smaller, part).is_empty()) { continue }
     rule = grammar.rules[build.rule]
-    var attempts = rule.first_attempts()
+    var attempts: List<Attempt> = [Attempt { agreement: rule.slots, bindings: Map() }]
     for index, part in rule.parts() {
       candidates = phrases_of(smaller, build.parts[index])
       attempts = attempts.flat_map(attempt => {
@@ -43,12 +46,16 @@ fn phrases_at(
     }
 
     for attempt in attempts {
-      var phrase = Phrase { features: rule.phrase_features(attempt.agreement), meaning: none }
-      if rule.meaning is some(pattern) {
-        phrase.meaning = pattern.fill(attempt.bindings) else continue
-      }
+      for settled in rule.settle(attempt.agreement) {
+        var phrase = Phrase { features: rule.phrase_features(settled.agreement), meaning: none }
+        if rule.meaning is some(pattern) {
+          var bindings = copy attempt.bindings
+          for variable, value in settled.bindings { bindings[variable] = value }
+          phrase.meaning = pattern.fill(bindings) else continue
+        }
 
-      found.add(phrase)
+        found.add(phrase)
+      }
     }
   }
 

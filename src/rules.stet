@@ -44,22 +44,22 @@ pub fn Rule.phrase_features(self, agreement: [Choice]) -> Features {
   @phrase_slots.map(slot => copy agreement[slot])
 }
 
-// One way of applying a rule, as far as it has got.
-pub data Attempt { agreement: Agreement, bindings: Bindings }
+// An agreement in which each feature that goes into the meaning has one value, and is bound to it.
+pub data Settled { agreement: Agreement, bindings: Bindings }
 
-// A meaning has just one value for a feature, so this starts an attempt for each combination of
-// the values that go into it. That's why a word that's "two or many" has two readings.
-pub fn Rule.first_attempts(self) -> List<Attempt> {
-  var attempts: List<Attempt> = [Attempt { agreement: @slots, bindings: Map() }]
+// A meaning has just one value for a feature, so this lists each combination of the values that the
+// parts have left open. That's why a word that's "two or many" has two readings.
+pub fn Rule.settle(self, agreement: Agreement) -> List<Settled> {
+  var all: List<Settled> = [Settled { agreement, bindings: Map() }]
   for variable in @meaning?.variables() else [] {
     slot = @slots_by_variable.get(variable) else continue
-    attempts = attempts.flat_map(attempt => @slots[slot].values.map(value => {
-      var settled = attempt
+    all = all.flat_map(earlier => agreement[slot].values.map(value => {
+      var settled = earlier
       settled.agreement[slot].values = [value]
       settled.bindings[variable] = Meaning(value)
       settled
     }))
   }
 
-  attempts
+  all
 }
