@@ -1,73 +1,104 @@
 // Runs the grammar backward, from words to every meaning that they can have.
-import ./charts { Chart, Span }
+import ./charts { Build, Chart, Span }
 import ./features { Features }
+import ./forests { Forest, Way }
 import ./grammars { Grammar }
 import ./meanings { Meaning }
-import ./patterns { Bindings }
-import ./rules { Agreement, Part }
+import ./patterns { Bindings, Pattern }
+import ./rules { Agreement, Part, Rule }
 import ./words
 
-type Phrase { features: Features, meaning: Meaning? }
+// All that decides whether a rule can use a phrase. Phrases that are alike in this share one node
+// of the forest, however many meanings they have between them.
+type Kind { features: Features, outline: Meaning? }
 
-type Attempt { agreement: Agreement, bindings: Bindings }
+type NodesByKind = Map<Kind, Size>
+
+type Parse {
+  forest: Forest = Forest(),
+  nodes_by_span: Map<Span, NodesByKind> = Map(),
+  sentences: List<Size> = [],  // the nodes for the whole text
+}
+
+// A rule partway through its parts. It has an outline and a node for each part's variable.
+type Attempt { agreement: Agreement, outlines: Bindings = Map(), sources: Map<Text, Size> = Map() }
 
 // Returns each meaning once, in alphabetical order.
 pub fn of_text(grammar: Grammar, text: Str) -> List<Meaning> {
+  parse = Parse(grammar, text)
+  parse.forest.meanings_of(parse.sentences).keys().sorted_by(meaning => "{meaning}")
+}
+
+fn Parse.new(grammar: Grammar, text: Str) -> Parse {
+  var parse = Parse {}
   chart = Chart(grammar, words.keys(text))
-  top = chart.whole_sentence() else return []
-  var phrases = Map<Span, List<Phrase>>()
-  for span in chart.spans_within(top) { phrases[span] = phrases_at(grammar, chart, span, phrases) }
-
-  meanings = phrases_of(phrases, top)
-    .map(phrase => { copy (phrase.meaning else panic("a sentence has a meaning")) })
-  Set.of(meanings).keys().sorted_by(meaning => "{meaning}")
+  top = chart.whole_sentence() else return parse
+  for span in chart.spans_within(top) { parse.add_span(grammar, span, chart.builds_of(span)) }
+  parse.sentences = parse.nodes_of(top).values()
+  parse
 }
 
-fn phrases_of(phrases: Map<Span, List<Phrase>>, span: Span) -> [Phrase] {
-  phrases.get(span) else panic("a span comes after its parts")
+fn Parse.nodes_of(self, span: Span) -> read NodesByKind {
+  @nodes_by_span.get(span) else panic("a span comes after its parts")
 }
 
-fn phrases_at(
-  grammar: Grammar,
-  chart: Chart,
-  span: Span,
-  smaller: Map<Span, List<Phrase>>,
-) -> List<Phrase> {
-  var found = Set<Phrase>()
-  for build in chart.builds_of(span) {
-    if build.parts.any(part => phrases_of(smaller, part).is_empty()) { continue }
+fn Parse.add_span(edit self, grammar: Grammar, span: Span, builds: [Build]) {
+  var ways_by_kind = Map<Kind, List<Way>>()
+  for build in builds {
     rule = grammar.rules[build.rule]
-    var attempts: List<Attempt> = [Attempt { agreement: rule.slots, bindings: Map() }]
-    for index, part in rule.parts() {
-      candidates = phrases_of(smaller, build.parts[index])
-      attempts = attempts.flat_map(attempt => {
-        candidates.filter_map(phrase => with_part(attempt, part, phrase))
-      })
-    }
-
-    for attempt in attempts {
-      for settled in rule.settle(attempt.agreement) {
-        var phrase = Phrase { features: rule.phrase_features(settled.agreement), meaning: none }
-        if rule.meaning is some(pattern) {
-          var bindings = copy attempt.bindings
-          for variable, value in settled.bindings { bindings[variable] = value }
-          phrase.meaning = pattern.fill(bindings) else continue
-        }
-
-        found.add(phrase)
+    for attempt in @attempts_at(rule, build) {
+      var kind = Kind { features: rule.phrase_features(attempt.agreement), outline: none }
+      var ways = List<Way>()
+      if rule.meaning is some(pattern) {
+        kind.outline = (pattern.fill(attempt.outlines) else continue).outline()
+        ways.push(Way { pattern, sources: attempt.sources })
       }
+
+      ways_by_kind.get_or_insert(kind, []).append(ways)
     }
   }
 
-  found.keys()
+  var nodes = Map<Kind, Size>()
+  for kind, ways in ways_by_kind { nodes[kind] = @forest.add(ways) }
+  @nodes_by_span[span] = nodes
 }
 
-fn with_part(attempt: Attempt, part: Part, phrase: Phrase) -> Attempt? {
-  agreement = try part.agree(attempt.agreement, phrase.features)
-  var bindings = attempt.bindings
-  if part.variable is some(variable) {
-    bindings[variable] = phrase.meaning else panic("a part with a variable has a meaning")
+// Lists the ways that a build's parts can agree, with all of the meaning's variables bound.
+fn Parse.attempts_at(edit self, rule: Rule, build: Build) -> List<Attempt> {
+  var attempts: List<Attempt> = [Attempt { agreement: rule.slots }]
+  for index, part in rule.parts() {
+    nodes = @nodes_of(build.parts[index])
+    attempts = attempts.flat_map(attempt => {
+      nodes.filter_map((kind, node) => attempt.with_part(part, kind, node))
+    })
   }
 
-  Attempt { agreement, bindings }
+  var finished = List<Attempt>()
+  for attempt in attempts {
+    for settled in rule.settle(attempt.agreement) {
+      var next = Attempt { ..attempt, agreement: settled.agreement }
+      for variable, value in settled.bindings {
+        way = Way { pattern: Pattern { core: :concept(value.concept) }, sources: Map() }
+        next.bind(variable, value, @forest.add([way]))
+      }
+
+      finished.push(next)
+    }
+  }
+
+  finished
+}
+
+fn Attempt.with_part(self, part: Part, kind: Kind, node: Size) -> Attempt? {
+  var next = Attempt { ..self, agreement: try part.agree(@agreement, kind.features) }
+  if part.variable is some(variable) {
+    next.bind(variable, kind.outline else panic("a part with a variable has a meaning"), node)
+  }
+
+  next
+}
+
+fn Attempt.bind(edit self, variable: Str, outline: Meaning, node: Size) {
+  @outlines[variable] = outline
+  @sources[variable] = node
 }
