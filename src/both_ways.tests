@@ -72,6 +72,13 @@ fn compare_with_model(seed: Int) -> Int {
 
   for meaning in meanings.keys().first_items(3) { meanings.extend(near_misses(meaning)) }
 
+  // The check that a sentence reads back finds a meaning just when the model does.
+  for text in Set.of(read.map(pair => copy pair.0)).keys().first_items(3) {
+    for meaning in meanings {
+      expect readings.include(grammar, text, meaning) == expected.has((text, facts_of(meaning)))
+    }
+  }
+
   // The first four lessons have only words, so the fourth stands for them all.
   for last_lesson in 4..=grammar.lessons.size {
     taught = toy.up_to_lesson(last_lesson).sentences().keys().group_by(pair => copy pair.1)

@@ -10,45 +10,233 @@ pub type Forest { nodes: List<List<Way>> }
 
 pub fn Forest.new() -> Forest { Forest { nodes: [] } }
 
-// Returns the new node.
+// Returns the new node, which comes after its sources.
 pub fn Forest.add(edit self, take ways: List<Way>) -> Size {
   @nodes.push(ways)
   @nodes.size - 1
 }
 
-pub fn Forest.meanings_of(self, nodes: [Size]) -> Set<Meaning> {
-  var lister = Lister { forest: self }, found = Set<Meaning>()
-  for node in nodes { found.extend(lister.meanings_of(node)) }
-  found
+type Listing = Map<Size, List<Meaning>>
+
+spec fn Way.gives(self, bindings: Bindings, meaning: Meaning) -> Bool {
+  @pattern.gives(bindings, meaning) and every variable, _ in bindings { @sources.has(variable) }
 }
 
-type Lister { forest: read Forest, listed: Map<Size, List<Meaning>> = Map() }
+spec fn Way.draws_from(self, listing: Listing, bindings: Bindings) -> Bool {
+  every variable, source in @sources {
+    bindings.get(variable) is some(inner)
+      and listing.get(source) is some(known)
+      and known.has(inner)
+  }
+}
 
-fn Lister.meanings_of(edit self, node: Size) -> List<Meaning> {
-  if @listed.get(node) is some(known) { return known }
-  var found = Set<Meaning>()
-  forest = @forest
-  for way in forest.nodes[node] {
-    for bindings in @bindings_for(way) {
-      if way.pattern.fill(bindings) is some(meaning) { found.add(meaning) }
+// Whether `found` has all that the way can make from its sources' meanings.
+spec fn Way.is_covered(self, listing: Listing, found: [Meaning]) -> Bool {
+  (every _, source in @sources { listing.has(source) }) and every bindings: Bindings {
+    every meaning: Meaning {
+      if @draws_from(listing, bindings) and @gives(bindings, meaning) { found.has(meaning) }
+    }
+  }
+}
+
+spec fn Forest.is_complete(self, listing: Listing) -> Bool {
+  every node, found in listing {
+    node < @nodes.size and every way in @nodes[node] { way.is_covered(listing, found) }
+  }
+}
+
+// A node has a meaning if no complete listing could leave it out.
+pub spec fn Forest.means(self, node: Size, meaning: Meaning) -> Bool {
+  every listing: Listing {
+    if @is_complete(listing) and listing.get(node) is some(found) { found.has(meaning) }
+  }
+}
+
+pub fn Forest.meanings_of(self, tops: [Size]) -> Set<Meaning> {
+  claim every meaning: Meaning {
+    every top in tops {
+      if @means(top, meaning) { result.has(meaning) }
     }
   }
 
-  @listed[node] = found.keys()
-  found.keys()
-}
+  needed = @nodes_within(tops)
+  var listing = Map<Size, List<Meaning>>()
+  for node, ways in @nodes {
+    invariant @is_complete(listing)
+    invariant every listed, _ in listing { listed < node }
 
-// Lists each combination of the sources' meanings.
-fn Lister.bindings_for(edit self, way: Way) -> List<Bindings> {
-  var all: List<Bindings> = [Map()]
-  for variable, source in way.sources {
-    candidates = @meanings_of(source)
-    all = all.flat_map(earlier => candidates.map(meaning => {
-      var bindings = earlier
-      bindings[variable] = meaning
-      bindings
-    }))
+    if not needed.has(node) { continue }
+    found = meanings_by(ways, listing)
+    spec before = listing
+    listing[node] = found
+    prove every way: Way {
+      every known: List<Meaning> {
+        if way.is_covered(before, known) { way.is_covered(listing, known) }
+      }
+    }
+  }
+
+  var all = Set<Meaning>()
+  for top in tops {
+    all.extend(listing.get(top) else panic("each top is needed"))
   }
 
   all
+}
+
+fn Forest.nodes_within(self, tops: [Size]) -> Set<Size> {
+  var within = Set.of(tops)
+  for node, ways in reverse @nodes {
+    if not within.has(node) { continue }
+    for way in ways { within.extend(way.sources.values()) }
+  }
+
+  within
+}
+
+fn meanings_by(ways: [Way], listing: Listing) -> List<Meaning> {
+  claim every way in ways { way.is_covered(listing, result) }
+
+  var found = Set<Meaning>()
+  for at, way in ways {
+    invariant every done in ways[..at] { done.is_covered(listing, found.keys()) }
+
+    found.extend(way.meanings(listing))
+  }
+
+  found.keys()
+}
+
+fn Way.meanings(self, listing: Listing) -> List<Meaning> {
+  claim @is_covered(listing, result)
+
+  all = @all_bindings(listing)
+  prove every wanted: Bindings {
+    every meaning: Meaning {
+      if @draws_from(listing, wanted) and @gives(wanted, meaning) {
+        any bindings in all { patterns.includes(bindings, wanted) }
+      }
+    }
+  }
+
+  proof patterns.more_bindings_give_the_same(@pattern)
+  var found = List<Meaning>()
+  for at, bindings in all {
+    invariant every done in all[..at] {
+      every meaning: Meaning {
+        if @pattern.gives(done, meaning) { found.has(meaning) }
+      }
+    }
+
+    if @pattern.fill(bindings) is some(meaning) { found.push(meaning) }
+  }
+
+  found
+}
+
+// Lists each combination of the sources' meanings.
+fn Way.all_bindings(self, listing: Listing) -> List<Bindings> {
+  claim every _, source in @sources { listing.has(source) }
+  claim every wanted: Bindings {
+    if @draws_from(listing, wanted) {
+      any bindings in result {
+        every variable, _ in @sources { bindings.get(variable) == wanted.get(variable) }
+      }
+    }
+  }
+
+  var all: List<Bindings> = [Map()]
+  for variable, source in @sources {
+    invariant every wanted: Bindings {
+      if @draws_from(listing, wanted) {
+        any bindings in all {
+          every done, _ in @sources { _rest.has(done) or bindings.get(done) == wanted.get(done) }
+        }
+      }
+    }
+
+    all = with_each(all, variable, listing.get(source) else panic("a node comes after its sources"))
+  }
+
+  all
+}
+
+fn with_each(all: [Bindings], variable: Text, candidates: [Meaning]) -> List<Bindings> {
+  claim every earlier in all {
+    every meaning in candidates {
+      any bindings in result {
+        bindings.get(variable) == meaning and every other: Text {
+          other == variable or bindings.get(other) == earlier.get(other)
+        }
+      }
+    }
+  }
+
+  all.flat_map(earlier => candidates.map(meaning => {
+    var bindings = earlier
+    bindings[variable] = meaning
+    bindings
+  }))
+}
+
+// Follows one meaning down from the tops, so it doesn't matter how many others they have.
+pub fn Forest.has_meaning(self, tops: [Size], meaning: Meaning) -> Bool {
+  claim if result {
+    any top in tops { @means(top, meaning) }
+  }
+
+  var search = Search { forest: self }
+  for top in tops {
+    if search.finds(top, meaning) { return true }
+  }
+
+  false
+}
+
+type Search { forest: read Forest, answers: Map<(Size, Meaning), Bool> = Map() }
+  claim every question, is_found in @answers {
+    if is_found { @forest.means(question.0, question.1) }
+  }
+
+fn Search.finds(edit self, node: Size, meaning: Meaning) -> Bool {
+  claim identical(@forest, old @forest)
+  claim if result { @forest.means(node, meaning) }
+
+  question = (node, copy meaning)
+  if @answers.get(question) is some(known) { return known }
+  forest = @forest
+  for way in forest.nodes[node] {
+    bindings = way.pattern.take_apart(meaning) else continue
+    if @finds_all(way, bindings) {
+      prove way.gives(bindings, meaning)
+      prove every listing: Listing {
+        if forest.is_complete(listing) and listing.get(node) is some(found) {
+          way.is_covered(listing, found) and way.draws_from(listing, bindings)
+        }
+      }
+
+      @answers[question] = true
+      return true
+    }
+  }
+
+  @answers[question] = false
+  false
+}
+
+fn Search.finds_all(edit self, way: Way, bindings: Bindings) -> Bool {
+  require bindings.all((variable, _) => way.sources.has(variable))
+  claim identical(@forest, old @forest)
+  claim if result {
+    every variable, source in way.sources {
+      bindings.get(variable) is some(inner) and @forest.means(source, inner)
+    }
+  }
+
+  for variable, source in way.sources {
+    inner = bindings.get(variable) else panic("a source's variable is in the pattern")
+    if not @finds(source, inner) { return false }
+  }
+
+  true
 }

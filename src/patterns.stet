@@ -163,3 +163,36 @@ pub proof fn taking_apart_undoes_filling(pattern: Pattern, bindings: Bindings) {
     pattern.take_apart(meaning) is some(found) and includes(bindings, found)
   }
 }
+
+pub proof fn more_bindings_give_the_same(pattern: Pattern) {
+  claim every fewer: Bindings {
+    every more: Bindings {
+      every meaning: Meaning {
+        if includes(more, fewer) and pattern.gives(fewer, meaning) { pattern.gives(more, meaning) }
+      }
+    }
+  } by {
+    the_rest_gives_the_same(pattern, 0, fewer, more, meaning.concept, meaning.roles)
+  }
+}
+
+proof fn the_rest_gives_the_same(
+  pattern: Pattern,
+  first: Int,
+  fewer: Bindings,
+  more: Bindings,
+  concept: Str,
+  roles: [Role],
+) {
+  claim if includes(more, fewer) and pattern.gives_from(first, fewer, concept, roles) {
+    pattern.gives_from(first, more, concept, roles)
+  }
+
+  if 0 <= first < pattern.roles.size {
+    (name, inner) = pattern.roles[first]
+    at = roles.find_where(role => role.name == name) else return
+    filler = roles[at].filler
+    the_rest_gives_the_same(inner, 0, fewer, more, filler.concept, filler.roles)
+    the_rest_gives_the_same(pattern, first + 1, fewer, more, concept, roles.without(at))
+  }
+}

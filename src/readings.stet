@@ -25,8 +25,26 @@ type Attempt { agreement: Agreement, outlines: Bindings = Map(), sources: Map<Te
 
 // Returns each meaning once, in alphabetical order.
 pub fn of_text(grammar: Grammar, text: Str) -> List<Meaning> {
+  claim every meaning: Meaning {
+    if Parse(grammar, text).means(meaning) { result.has(meaning) }
+  }
+
   parse = Parse(grammar, text)
   parse.forest.meanings_of(parse.sentences).keys().sorted_by(meaning => "{meaning}")
+}
+
+// Looks for one reading without listing the others, of which there may be millions.
+pub fn include(grammar: Grammar, text: Str, meaning: Meaning) -> Bool {
+  claim if of_text(grammar, text) returns all {
+    if result { all.has(meaning) }
+  }
+
+  parse = Parse(grammar, text)
+  parse.forest.has_meaning(parse.sentences, meaning)
+}
+
+spec fn Parse.means(self, meaning: Meaning) -> Bool {
+  any top in @sentences { @forest.means(top, meaning) }
 }
 
 fn Parse.new(grammar: Grammar, text: Str) -> Parse {

@@ -25,7 +25,9 @@ spec fn Maker.taught(self) -> [Rule] { rules_up_to(@grammar, @last_lesson) }
 // from after `last_lesson`.
 pub fn for_meaning(grammar: Grammar, meaning: Meaning, last_lesson: Size) -> List<Text> {
   // Every sentence reads back to the meaning that it came from.
-  claim every sentence in result { readings.of_text(grammar, sentence).has(meaning) }
+  claim every sentence in result {
+    if readings.of_text(grammar, sentence) returns all { all.has(meaning) }
+  }
 
   // Every sentence is built for that meaning from the words and rules taught so far.
   claim every sentence in result { is_taught_sentence(grammar, last_lesson, meaning, sentence) }
@@ -34,7 +36,7 @@ pub fn for_meaning(grammar: Grammar, meaning: Meaning, last_lesson: Size) -> Lis
   phrases = maker.phrases_for(Goal { category: grammars.sentence, meaning })
   made = Set.of(phrases.map(phrase => copy phrase.text)).keys()
   for sentence in made {
-    if not readings.of_text(grammar, sentence).has(meaning) {
+    if not readings.include(grammar, sentence, meaning) {
       panic("a sentence doesn't read back to its meaning")
     }
   }

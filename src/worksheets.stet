@@ -19,8 +19,10 @@ pub fn for_lesson(grammar: Grammar, number: Size) -> Worksheet {
   claim if succeeds {
     every question in result.questions {
       every answer in question.answers {
-        readings.of_text(grammar, answer).has(question.exercise.meaning)
-          and is_taught_sentence(grammar, number, question.exercise.meaning, answer)
+        is_taught_sentence(grammar, number, question.exercise.meaning, answer)
+          and if readings.of_text(grammar, answer) returns all {
+            all.has(question.exercise.meaning)
+          }
       }
     }
   }
