@@ -27,6 +27,9 @@ fn outcome_of(verdict: Verdict, asked: Meaning) -> Outcome {
   // A reply is only said to mean something else if it was understood.
   claim if result == :other_meaning { verdict is :understood(_) }
 
+  // A reply beyond the grammar is never counted as one whose features clashed.
+  claim (result == :clashed) == (verdict is :clashed(_))
+
   match verdict {
     :understood(all) => if all.has(asked) { :as_asked } else { :other_meaning }
     :clashed(_) => :clashed
@@ -71,6 +74,10 @@ pub fn respond(grammar: Grammar, question: Question, reply: Str) -> Feedback {
 }
 
 fn answer_lines(question: Question) -> List<Text> {
+  // The claims on `respond` rely on this, or a judgment could be added here.
+  claim result.size == question.answers.size
+  claim every index, answer in question.answers { result[index].ends_with(answer) }
+
   question.answers.map(answer => "From the lesson: {answer}")
 }
 
