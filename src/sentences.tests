@@ -97,5 +97,12 @@ test "a printed sentence reads back, whichever character begins or ends its word
 }
 
 test "a printed sentence reads back, however its words are spelled" (first: Text, second: Text) {
-  _ = check_reads_back(first, second)
+  // A straight double quote ends a spelling, so what follows it would be notation.
+  _ = check_reads_back(first.cut('"').0, second.cut('"').0)
+}
+
+test "a straight double quote ends a spelling, even with no space after it" {
+  grammar = grammar_file.parse(`word "a" Call rule Sentence = Call "a"Call means a#" Call means b`)
+  expect for_meaning(grammar, Meaning("a"), 0) == ["a a a"]
+  expect for_meaning(grammar, Meaning("b"), 0).is_empty()
 }
