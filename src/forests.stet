@@ -16,6 +16,7 @@ pub fn Forest.add(edit self, take ways: List<Way>) -> Size {
   @nodes.size - 1
 }
 
+// The meanings of some of the nodes.
 type Listing = Map<Size, List<Meaning>>
 
 spec fn Way.gives(self, bindings: Bindings, meaning: Meaning) -> Bool {
@@ -69,6 +70,8 @@ pub fn Forest.meanings_of(self, tops: [Size]) -> Set<Meaning> {
     found = meanings_by(ways, listing)
     spec before = listing
     listing[node] = found
+
+    // Listing a new node leaves the earlier ones complete.
     prove every way: Way {
       every known: List<Meaning> {
         if way.is_covered(before, known) { way.is_covered(listing, known) }
@@ -111,6 +114,8 @@ fn Way.meanings(self, listing: Listing) -> List<Meaning> {
   claim @is_covered(listing, result)
 
   all = @all_bindings(listing)
+
+  // Whatever bindings give a meaning are within one of these, which therefore gives it too.
   prove every wanted: Bindings {
     every meaning: Meaning {
       if @draws_from(listing, wanted) and @gives(wanted, meaning) {
