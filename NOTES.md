@@ -8,7 +8,19 @@
   dialect. Teachers who accept both write both as words.
 - **Does one grammar hold several dialects?** We decided not. Each dialect has its own file.
 - **Should there be a limit on readings?** The spec says that all are shown, so there's none. A very
-  long reply under a very ambiguous rule can therefore use up the machine's memory.
+  long reply under a very ambiguous rule can therefore use up the machine's memory. So can `check`,
+  which lists each answer's other readings. So can `make`, if a dozen parts of a meaning each have
+  several wordings, even when some other part has none.
+- **Do the teachers ever write a long vowel with a colon (a:)?** We assumed not. A colon is
+  punctuation, so "ba:" and "ba" are the same word.
+- **Should single quotes around a reply be ignored?** We decided not, since an apostrophe at the
+  edge of a word may be a glottal stop. So ‘zu lūmo vi’ is unrecognized.
+- **Should a clash mention a word's other entries?** We decided not, since they may be other words
+  that are spelled alike. A word with one entry for "one" and another for "two" is said to call for
+  one. A single entry with `one|two` shows both.
+- **Should a clash blame the word that's the odd one out?** We decided not. A rule's parts are
+  compared from left to right, and one that clashes has no effect on those after it. So a first word
+  that disagrees with two later ones counts as two clashes.
 
 ## Rules that must always hold
 1. Every sentence that is made reads back to the meaning that it came from.
@@ -29,10 +41,11 @@
 - An unknown word gets no "did you mean", since that would compare words without their marks.
 - Sentences are printed just as the teachers spelled their words, with no capital or full stop added.
 - Names of categories, features, lessons and meanings do depend on capitals.
-- Readings are listed alphabetically, and so are a meaning's roles.
+- Readings are listed alphabetically, and so are a meaning's roles. Capitals come first, and marked
+  letters come after z.
 - If several fits have equally few clashes, the clashes of just one are shown.
-- A rule's parts are compared from left to right, and one that clashes has no effect on those after
-  it. So a first word that disagrees with two later ones counts as two clashes.
+- The closest fit goes by features alone. If it fills a role twice, mending its clashes still leaves
+  the reply unrecognized.
 - A clash names the earlier words that narrowed the feature. It names the rule's line too, unless the
   first of those words allows nothing that the rule doesn't.
 - If a rule with just one part narrowed a quoted word, its line follows the quote, as in
