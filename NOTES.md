@@ -1,27 +1,5 @@
 # Notes
 
-## Open questions about the spec
-- **Should a reply be held to the lessons taught so far?** We decided not. Lessons limit the
-  sentences that are made, but a reply is read with the whole grammar, so a learner who has gone
-  ahead isn't told that a good sentence clashes.
-- **Is a doubled vowel (aa) the same as a marked one (ā)?** We decided not, since that depends on the
-  dialect. Teachers who accept both write both as words.
-- **Does one grammar hold several dialects?** We decided not. Each dialect has its own file.
-- **Should there be a limit on readings?** The spec says that all are shown, so there's none. A very
-  long reply under a very ambiguous rule can therefore use up the machine's memory. So can `check`,
-  which lists each answer's other readings. So can `make`, if a dozen parts of a meaning each have
-  several wordings, even when some other part has none.
-- **Do the teachers ever write a long vowel with a colon (a:)?** We assumed not. A colon is
-  punctuation, so "ba:" and "ba" are the same word.
-- **Should single quotes around a reply be ignored?** We decided not, since an apostrophe at the
-  edge of a word may be a glottal stop. So ‘zu lūmo vi’ is unrecognized.
-- **Should a clash mention a word's other entries?** We decided not, since they may be other words
-  that are spelled alike. A word with one entry for "one" and another for "two" is said to call for
-  one. A single entry with `one|two` shows both.
-- **Should a clash blame the word that's the odd one out?** We decided not. A rule's parts are
-  compared from left to right, and one that clashes has no effect on those after it. So a first word
-  that disagrees with two later ones counts as two clashes.
-
 ## Rules that must always hold
 1. Every sentence that is made reads back to the meaning that it came from.
 2. A long vowel mark is never dropped, and two words that differ by one are never the same word.
@@ -33,6 +11,14 @@
 7. All words and rules come from the teachers' file. The demonstration's words are invented.
 
 ## Other rules that a user would notice
+- Lessons limit the sentences that are made, but a reply is read with the whole grammar.
+- Each dialect has its own file.
+- A doubled vowel (aa) isn't a marked one (ā). Teachers who accept both write both as words.
+- A colon is punctuation, so it can't mark a long vowel.
+- An apostrophe at a word's edge is part of it, so single quotes around a reply aren't ignored.
+- There's no limit on the readings or sentences that are shown.
+- Clashes are counted from left to right, and a part that clashes has no effect on those after it.
+  So a first word that disagrees with two later ones counts as two clashes.
 - An apostrophe or a hyphen is part of a word, and a curled apostrophe is the same as a straight one.
   A raised dot or an overline is part of a word too. On their own, all of these are just punctuation.
 - An invisible character, such as a soft hyphen, is ignored when words are compared.

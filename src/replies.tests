@@ -85,6 +85,11 @@ test "a word without its long mark isn't the word" {
   ]
 }
 
+test "a colon isn't a long mark, and single quotes are part of the words that they touch" {
+  expect answer("zu dāsi sel bala:") == answer("zu dāsi sel bala")
+  expect answer("‘zu lūmo vi’")[1..] == [`  Not in the grammar: "‘zu", "vi’"`]
+}
+
 test "known words in an unknown order are just unrecognized" {
   expect answer(each("vi lūmo zu", "vel", "?"))
     == ["Unrecognized: this grammar doesn't cover the reply, so it can't judge it."]
