@@ -78,6 +78,41 @@ test "of the rules around a word, just those that account for its values are nam
     == ["  f: the rule on line 5 calls for a, but {found}"]
 }
 
+const two_lessons = """
+  feature tense: past, present, future
+  lesson one
+  word "bo" Tense[tense=future]
+  word "lūmo" Verb means sleep
+  word "dil" Time[tense=past] means yesterday
+  word "sōs" Time[tense=present] means now
+  rule Sentence = Tense[tense=?t] ?v:Verb ?w:Time[tense=?t] means ?v(tense=?t, when=?w)
+  lesson two
+  word "bo" Tense[tense=present]
+  """
+
+fn clash_lines(grammar: Str, reply: Str) -> List<Text> {
+  copy describe(interpret(grammar_file.parse(grammar), reply), reply)[1..]
+}
+
+test "a word calls for the values of both of its entries" {
+  expect clash_lines(two_lessons, "bo lūmo dil")
+    == [`  tense: "bo" calls for present or future, but "dil" is past`]
+}
+
+test "a word with two entries is narrowed by the next one, as if it had one" {
+  grammar = """
+    feature number: one, two, many
+    word "sel" Article[number=one]
+    word "sel" Article[number=two]
+    word "fīm" Noun[number=two|many] means child
+    word "dōl" Quality[number=one] means big
+    rule Sentence = Article[number=?n] ?x:Noun[number=?n] ?q:Quality[number=?n]
+      means ?x(number=?n, quality=?q)
+    """
+  expect clash_lines(grammar, "sel fīm dōl")
+    == [`  number: "sel" with "fīm" calls for two, but "dōl" is one`]
+}
+
 test "a word without its long mark isn't the word" {
   expect answer("zu Lumo vi lumo zavi") == [
     "Unrecognized: this grammar doesn't cover the reply, so it can't judge it.",
