@@ -136,21 +136,38 @@ test "features clash just when they're all that keeps the words from fitting" {
   expect clash_count > 2 * grammar_count
 }
 
+// Few of the random grammars have entries that can be joined, so each comes again with some.
+fn grammars_for_clashes() -> List<(Toy, Grammar)> {
+  var rng = random.new(0), all = List<(Toy, Grammar)>()
+  for seed in 0..grammar_count {
+    (toy, grammar) = accepted_grammar(seed)
+    larger = toy.with_more_entries(edit rng)
+    all.push((toy, grammar))
+    all.push((larger, grammar_file.parse(larger.written())))
+  }
+
+  all
+}
+
 test "the clashes shown are those of a closest fit, with its own words and values" {
   set_time_limit(120s)
   var choice_count = 0
-  for seed in 0..grammar_count {
-    (toy, grammar) = accepted_grammar(seed)
+  for (toy, grammar) in grammars_for_clashes() {
+    joinings = toy.joinings()
     for text in model.all_short_texts() {
-      fits = toy.fits("Sentence", text.words().map(word => Text(word)))
-      fewest = fits.map(fit => fit.clashes.size).min() else 0
       verdict = replies.interpret(grammar, text)
-      expect (verdict is :clashed(_)) == (fewest > 0)
-      if fewest == 0 { continue }
+      var closest = List<List<Text>>(), has_choice = false
+      for joined in joinings {
+        fits = joined.fits("Sentence", text.words().map(word => Text(word)))
+        fewest = fits.map(fit => fit.clashes.size).min() else 0
+        expect (verdict is :clashed(_)) == (fewest > 0)
+        closest.append(fits.map(fit => copy fit.clashes).filter(lines => lines.size == fewest))
+        if fits.any(fit => fit.clashes.size > fewest) { has_choice = true }
+      }
 
-      closest = fits.map(fit => copy fit.clashes).filter(lines => lines.size == fewest)
+      if verdict is not :clashed(_) { continue }
       expect closest.has(replies.describe(verdict, text)[1..].sorted())
-      if closest.size < fits.size { choice_count += 1 }
+      if has_choice { choice_count += 1 }
     }
   }
 
@@ -161,8 +178,8 @@ test "the clashes shown are those of a closest fit, with its own words and value
 test "a word is shown with all of its values, apart from those that a named rule excludes" {
   set_time_limit(120s)
   var word_count = 0
-  for seed in 0..grammar_count {
-    (toy, grammar) = accepted_grammar(seed)
+  for (toy, grammar) in grammars_for_clashes() {
+    joinings = toy.joinings()
     for text in model.all_short_texts() {
       verdict = replies.interpret(grammar, text)
       if verdict is not :clashed(_) { continue }
@@ -172,7 +189,8 @@ test "a word is shown with all of its values, apart from those that a named rule
           [_, quoted, said] = side.split('"').list() else continue
           if quoted.contains(" ") { continue }
           named_lines = words.keys(said).filter_map(word => word.to_int())
-          expect toy.values_by_entry(quoted, feature, named_lines)
+          expect joinings
+            .flat_map(joined => joined.values_by_entry(quoted, feature, named_lines))
             .any(values => values.all(value => words.keys(said).has(value)))
           word_count += 1
         }
@@ -181,4 +199,21 @@ test "a word is shown with all of its values, apart from those that a named rule
   }
 
   expect word_count > 2 * grammar_count
+}
+
+test "a reply gets the same response when a word's values are split among several entries" {
+  set_time_limit(120s)
+  var rng = random.new(0), clash_count = 0
+  for seed in 0..grammar_count {
+    (toy, grammar) = accepted_grammar(seed)
+    split = grammar_file.parse(toy.with_entries_split(edit rng).written())
+    for text in model.all_short_texts() {
+      verdict = replies.interpret(grammar, text)
+      expect replies.describe(replies.interpret(split, text), text)
+        == replies.describe(verdict, text)
+      if verdict is :clashed(_) { clash_count += 1 }
+    }
+  }
+
+  expect clash_count > 2 * grammar_count
 }

@@ -383,6 +383,85 @@ pub fn Toy.is_sound(self) -> Bool {
   not (asks_for_missing_feature or is_endless or @rules.any(rule => rule.has_useless_variable()))
 }
 
+// Returns none unless the rule is an entry, which has nothing but words.
+fn ToyRule.entry_words(self) -> List<Text>? {
+  if not @symbols().is_empty() { return none }
+  @pieces.flat_map(piece => if piece is :words(words) { copy words } else { [] })
+}
+
+// A variable in an entry's meaning stands for its feature, whatever it's called.
+fn ToyRule.entry_meaning(self) -> Facts? {
+  @facts([], Map.of(@mentions(), variable => (variable, "?{variable.feature}")))
+}
+
+fn ToyRule.is_same_word_as(self, other: ToyRule) -> Bool {
+  @entry_words() is not none
+    and @entry_words() == other.entry_words()
+    and @result.category == other.result.category
+    and @entry_meaning() == other.entry_meaning()
+}
+
+fn ToyRule.entry_values(self, feature: Size) -> List<Text> {
+  values.filter(value => @allows_everywhere(feature, value))
+}
+
+// Each grammar that can come of joining entries which differ in at most one feature, until no more
+// can be joined. The later entry moves to a category that nothing uses, so that lines stay put.
+pub fn Toy.joinings(self) -> List<Toy> {
+  var all = List<Toy>()
+  for later, second in @rules {
+    for earlier, first in @rules[..later] {
+      if not first.is_same_word_as(second) { continue }
+      if [0, 1].all(feature => first.entry_values(feature) != second.entry_values(feature)) {
+        continue
+      }
+
+      var toy = self
+      for feature, edit term in toy.rules[earlier].result.terms {
+        term.allowed = first.entry_values(feature) + second.entry_values(feature)
+      }
+
+      toy.rules[later].result.category = "Unused{later}"
+      all.append(toy.joinings())
+    }
+  }
+
+  if all.is_empty() { [copy self] } else { all }
+}
+
+// Deals out one feature's values among several entries, for each word that has just one. The new
+// entries go in new lessons at the end, and may overlap.
+pub fn Toy.with_entries_split(self, edit rng: Rng) -> Toy {
+  var toy = self
+  for index, rule in @rules {
+    if @rules.count(other => rule.is_same_word_as(other)) != 1 { continue }
+    feature = rng.below(feature_names.size)
+    allowed = rule.entry_values(feature)
+    for at, value in rng.sample(allowed, allowed.size) {
+      var entry = copy rule
+      entry.result.terms[feature].allowed = [copy value] + rng.sample(allowed, rng.below(2))
+      if at == 0 { toy.rules[index] = entry } else { toy.rules.push(entry) }
+    }
+  }
+
+  toy
+}
+
+// Adds a few entries for the same words, each with other values for one feature or both.
+pub fn Toy.with_more_entries(self, edit rng: Rng) -> Toy {
+  var toy = self
+  for _ in 0..3 {
+    var entry = rng.choice(@rules.filter(rule => rule.is_word)) else panic("a toy has words")
+    for _ in 0..1 + rng.below(2) {
+      entry.result.terms[rng.below(feature_names.size)].allowed = rng.sample(values, 1)
+    }
+
+    toy.rules.push(entry)
+  }
+
+  toy
+}
+
 fn ToyRule.allows_everywhere(self, feature: Size, value: Str) -> Bool {
   (@symbols() + [copy @result]).all(symbol => symbol.terms[feature].allowed?.has(value) else true)
 }
@@ -395,7 +474,10 @@ pub fn Toy.values_by_entry(self, word: Str, feature_name: Str, lines: [Int]) -> 
     if lines.has(line_of(index)) { named.push(rule) }
   }
 
-  entries = @rules.filter(rule => rule.pieces is [:words([only])] and only == word)
+  entries = @rules.filter(rule => {
+    rule.entry_words() == [Text(word)] and categories.has(rule.result.category)
+  })
+
   entries.map(entry => values.filter(value => {
     (named + [copy entry]).all(rule => rule.allows_everywhere(feature, value))
   }))

@@ -1,3 +1,4 @@
+import random
 import ./grammar_file
 import ./samples
 
@@ -111,6 +112,46 @@ test "a word with two entries is narrowed by the next one, as if it had one" {
     """
   expect clash_lines(grammar, "sel fīm dōl")
     == [`  number: "sel" with "fīm" calls for two, but "dōl" is one`]
+}
+
+// Returns the values that a clash gives for "vel sa", when a rule calls for d.
+fn values_shown(entries: [Str]) -> Text {
+  features = "feature f: a, b, c, d feature g: x, y rule Sentence = ?w:W[f=d] means ?w\n"
+  [line] = clash_lines(features + entries.join("\n"), "vel sa") else panic("there's one clash")
+  line.trim_prefix(`  f: the rule on line 1 calls for d, but "vel sa" is `)
+}
+
+test "entries are joined however they're written" {
+  (first, second) = each(
+    (`word "vel sa" W[f=b] means m`, `word "Vel, sa!" W[f=a] means m`),
+    (`word "vel sa" W[f=b] means m`, `rule W[f=a] = "vel" "sa" means m`),
+    (`word "vel sa" W[f=b, g=x] means m`, `word "vel sa" W[g=x, f=a] means m`),
+    (`word "vel sa" W[f=b, g=y|x] means m`, `word "vel sa" W[f=a] means m`),
+    (`word "vel sa" W[f=b] means m(p=q, r=s)`, `word "vel sa" W[f=a] means m(r=s, p=q)`),
+    (`word "vel sa" W[f=?n:b] means m(p=?n)`, `word "vel sa" W[f=?v:a] means m(p=?v)`),
+  )
+  expect values_shown([first, second]) == "a or b"
+  expect values_shown([second, first]) == "a or b"
+}
+
+test "entries that have been joined can be joined again, in whatever order they come" (seed: Int) {
+  var rng = random.new(seed)
+  var entries =
+    ["f=a, g=x", "f=a, g=y", "f=b", "f=c"].map(own => "word \"vel sa\" W[{own}] means m")
+  rng.shuffle(edit entries)
+  expect values_shown(entries.map(entry => entry[..])) == "a or b or c"
+}
+
+test "entries that differ in more than one feature's values stay separate" {
+  other = each(
+    `word "vel sa" W[f=b, g=?n:y] means m(p=?n)`,
+    `word "vel sa" W[f=b, g=?n] means m(p=?n)`,
+    `word "vel sa" W[f=b, g=?n:x] means other(p=?n)`,
+    `word "vel sa" W[f=?n:b, g=x] means m(p=?n)`,
+    `word "vel sa" Other[f=b, g=?n:x] means m(p=?n)`,
+    `word "vel sā" W[f=b, g=?n:x] means m(p=?n)`,
+  )
+  expect values_shown([`word "vel sa" W[f=a, g=?n:x] means m(p=?n)`, other]) == "a"
 }
 
 test "a word without its long mark isn't the word" {
