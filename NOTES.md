@@ -9,6 +9,8 @@
    No word is said to call for less than it allows, unless what else narrowed it is named too.
 6. A lesson's sentences use only the words and rules of that lesson and the ones before it.
 7. All words and rules come from the teachers' file. The demonstration's words are invented.
+8. A word's clash is the same whether its values for that feature are written in one entry or in
+   several that are otherwise alike. If entries can be joined in several ways, any will do.
 
 ## Other rules that a user would notice
 - Lessons limit the sentences that are made, but a reply is read with the whole grammar.
@@ -29,6 +31,9 @@
 - Names of categories, features, lessons and meanings do depend on capitals.
 - Readings are listed alphabetically, and so are a meaning's roles. Capitals come first, and marked
   letters come after z.
+- When entries are joined for a clash, a rule with nothing but quoted words counts as an entry.
+  Their words are compared as a reply's are. The order of features and roles, and the names of
+  variables, don't matter.
 - If several fits have equally few clashes, the clashes of just one are shown.
 - The closest fit goes by features alone. If it fills a role twice, mending its clashes still leaves
   the reply unrecognized.

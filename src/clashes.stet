@@ -1,6 +1,7 @@
 // Explains a reply that has the shape of a sentence, but whose features don't agree. It goes
 // through the chart as reading does, but notes each disagreement and carries on.
 import ./charts { Build, Chart, Span }
+import ./entries
 import ./features { Choice, Features, choice_of, common_values }
 import ./grammars { Grammar }
 import ./rules { Agreement, Part, Rule }
@@ -45,6 +46,9 @@ fn fits_of(fits: Map<Span, Fits>, span: Span) -> read Fits {
 }
 
 fn fits_at(grammar: Grammar, builds: [Build], smaller: Map<Span, Fits>) -> Fits {
+  // A span's builds all have its words and its category.
+  own_entries = builds.map(build => build.rule).filter(index => grammar.rules[index].is_entry())
+  joined = entries.joined_features(grammar, own_entries)
   var best = Map<Features, Fit>()
   for build in builds {
     rule = grammar.rules[build.rule]
@@ -56,7 +60,8 @@ fn fits_at(grammar: Grammar, builds: [Build], smaller: Map<Span, Fits>) -> Fits 
     }
 
     for trial in trials {
-      edit kept = best.get_or_insert(rule.phrase_features(trial.agreement()), trial.fit)
+      features = joined.get(build.rule) else rule.phrase_features(trial.agreement())
+      edit kept = best.get_or_insert(features, trial.fit)
       if trial.fit.clashes.size < kept.clashes.size { kept = trial.fit }
     }
   }

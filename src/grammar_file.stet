@@ -44,7 +44,8 @@ pub fn parse(file: Str) -> Grammar fails Mistake {
   }
 
   soundness.check(reader.rules)
-  Grammar(reader.rules, reader.lessons)
+  features = reader.values_by_feature.map((feature, values) => Choice { feature, values })
+  Grammar(features, reader.rules, reader.lessons)
 }
 
 fn Reader.read_statement(edit self) {

@@ -1,5 +1,6 @@
 // The teachers' words and rules.
 import unicode
+import ./features { Features }
 import ./meanings { Meaning }
 import ./rules { Rule }
 
@@ -16,6 +17,7 @@ pub data Lesson { name: Text, exercises: List<Exercise> = [] }
 
 // The maps hold positions in `rules`, so that a large vocabulary is never searched.
 pub type Grammar {
+  pub readonly features: Features,  // each with all of its values, as they were declared
   pub readonly rules: List<Rule>,
   pub readonly lessons: List<Lesson>,
   vocabulary: Set<Text> = Set(),  // the key of every word
@@ -27,8 +29,12 @@ pub type Grammar {
     every index in indexes { index < @rules.size and @rules[index].category == key.0 }
   }
 
-pub fn Grammar.new(take rules: List<Rule>, take lessons: List<Lesson>) -> Grammar {
-  var grammar = Grammar { rules, lessons }
+pub fn Grammar.new(
+  take features: Features,
+  take rules: List<Rule>,
+  take lessons: List<Lesson>,
+) -> Grammar {
+  var grammar = Grammar { features, rules, lessons }
   for index, rule in grammar.rules {
     for item in rule.items {
       if item is :spelling(spelling) { grammar.vocabulary.extend(spelling.keys) }

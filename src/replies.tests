@@ -1,6 +1,8 @@
 import random
 import ./grammar_file
+import ./notation
 import ./samples
+import ./sentences
 
 fn answer(reply: Str) -> List<Text> { describe(interpret(samples.demo(), reply), reply) }
 
@@ -100,6 +102,13 @@ test "a word calls for the values of both of its entries" {
     == [`  tense: "bo" calls for present or future, but "dil" is past`]
 }
 
+test "a word's later entry stays out of the earlier lesson's sentences" {
+  grammar = grammar_file.parse(two_lessons)
+  meaning = notation.parse_meaning("sleep(tense=present, when=now)")
+  expect sentences.for_meaning(grammar, meaning, 1).is_empty()
+  expect sentences.for_meaning(grammar, meaning, 2) == ["bo lūmo sōs"]
+}
+
 test "a word with two entries is narrowed by the next one, as if it had one" {
   grammar = """
     feature number: one, two, many
@@ -140,6 +149,18 @@ test "entries that have been joined can be joined again, in whatever order they 
     ["f=a, g=x", "f=a, g=y", "f=b", "f=c"].map(own => "word \"vel sa\" W[{own}] means m")
   rng.shuffle(edit entries)
   expect values_shown(entries.map(entry => entry[..])) == "a or b or c"
+}
+
+test "a word whose entries differ in two features is shown with just one of them" {
+  grammar = """
+    feature number: one, two, many
+    feature class: a, o
+    word "sōl" Article[number=many, class=a]
+    word "fim" Noun[number=one, class=a] means child
+    word "fim" Noun[number=two, class=o] means child
+    rule Sentence = Article[number=?n, class=?c] ?x:Noun[number=?n, class=?c] means ?x(number=?n)
+    """
+  expect clash_lines(grammar, "sōl fim") == [`  number: "sōl" calls for many, but "fim" is one`]
 }
 
 test "entries that differ in more than one feature's values stay separate" {

@@ -28,6 +28,9 @@ pub fn Rule.parts(self) -> List<Part> {
   @items.filter_map(item => if item is :part(part) { copy part } else { none })
 }
 
+// An entry has nothing but quoted words, whether it was written as a word or as a rule.
+pub fn Rule.is_entry(self) -> Bool { @items.all(item => item is :spelling(_)) }
+
 // The values that a rule's slots can still have, partway through its parts.
 pub type Agreement = List<Choice>
 
