@@ -96,3 +96,16 @@ test "a meaning that holds many features is read in little memory" {
   found = tasks.isolated(limits: small, () => readings.of_text(grammar_file.parse(text), "zu"))
   expect found == [parse_meaning("all({fixed})")]
 }
+
+test "a long list that has no sentence is refused in little memory" {
+  (meaning, lesson) = each(
+    ("here(who={samples.birds_and("zebra")})", 2),
+    ("here(who={samples.birds_and("fish")})", 1),
+    ("see(who={samples.birds_and("fish")})", 2),
+  )
+  made = tasks.isolated(limits: small, () => {
+    sentences.for_meaning(grammar_file.parse(samples.lists_text), parse_meaning(meaning), lesson)
+  })
+
+  expect made.is_empty()
+}

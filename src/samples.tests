@@ -4,4 +4,26 @@ import ./grammars { Grammar }
 
 pub const demo_text: Str = embed "../demo.grammar"
 
+// A list of 20 birds has over three billion wordings here. An exercise added to it is on line 13.
+pub const lists_text = """
+  feature object: yes, no
+  lesson one
+  word "ba" Noun means bird
+  word "bi" Noun means bird
+  word "bu" Noun means bird
+  word "fēlu" Verb[object=yes] means see
+  rule Things = ?a:Noun "sa" ?b:Noun means and(first=?a, second=?b)
+  rule Things = ?a:Things "sa" ?b:Noun means and(first=?a, second=?b)
+  rule Sentence = ?who:Things ?v:Verb[object=no] means ?v(who=?who)
+  rule Sentence = "zu" ?all:Things means here(who=?all)
+  lesson two
+  word "fo" Noun means fish
+
+  """
+
+// The meaning of a list of 19 birds and one more thing.
+pub fn birds_and(last: Str) -> Text {
+  "and(first=".repeat(19) + "bird" + ", second=bird)".repeat(18) + ", second={last})"
+}
+
 pub fn demo() -> Grammar { grammar_file.parse(demo_text) }
