@@ -2,6 +2,7 @@
 import random { Rng }
 import tasks
 import ./grammar_file
+import ./grammars { Grammar }
 import ./notation { parse_meaning }
 import ./readings
 import ./replies
@@ -9,7 +10,7 @@ import ./samples
 import ./sentences
 import ./worksheets
 
-const small = tasks.Limits { memory: 64 << 20 }
+pub const small = tasks.Limits { memory: 64 << 20 }
 
 // This rule can group a list in any way, so a list of 14 has 742,900 readings.
 const list_rule = `rule NounPhrase = ?x:NounPhrase "sa" ?y:NounPhrase means and(left=?x, right=?y)`
@@ -108,4 +109,86 @@ test "a long list that has no sentence is refused in little memory" {
   })
 
   expect made.is_empty()
+}
+
+// Each thing in a list of birds has three wordings, which differ in their class. Only "ba" is
+// plain.
+const birds = """
+  feature class: a, i, u
+  feature style: plain, fancy
+  feature size: small, large
+  lesson one
+  word "ba" Thing[class=a, style=plain] means bird
+  word "bi" Thing[class=i, style=fancy] means bird
+  word "bu" Thing[class=u, style=fancy] means bird
+  word "dōl" Thing[size=large] means whale
+  word "fēlu" Verb[size=large] means see
+  word "lūmo" Verb[size=small] means sleep
+  rule Sentence = ?x:Thing[size=?s:small] ?v:Verb[size=?s] means ?v(who=?x)
+  rule Sentence = ?x:Thing[style=plain] "zu" means chant(who=?x)
+
+  """
+
+const fish = `lesson two word "fo" Thing means fish`
+
+// Returns a rule that lists `width` things. They have to agree in size, and so does the list.
+fn rule_for_list(width: Int, has_style: Bool) -> Text {
+  shared = if has_style { "size=?s, style=?t" } else { "size=?s" }
+  parts = List.filled_by(width, at => "?x{at}:Thing[{shared}, class=a|i|u]").join(" ")
+  roles = List.filled_by(width, at => "r{at}=?x{at}").join(", ")
+  "rule Thing[{shared}] = \"sa{width}\" {parts} means and({roles})\n"
+}
+
+// Groups the things at random, by rules of any width. Returns the words that use "ba" throughout,
+// and the meaning.
+fn random_grouping(edit rng: Rng, things: [Text]) -> (Text, Text) {
+  if things is [only] { return ("ba", only) }
+  width = if rng.chance(0.7) { 2 } else { rng.between(2, things.size) }
+  var said = "sa{width}", roles = List<Text>(), start = 0
+  for at in 0..width {
+    latest = things.size - (width - 1 - at)
+    end = if at == width - 1 { latest } else { rng.between(start + 1, latest) }
+    inner = random_grouping(edit rng, things[start..end])
+    said += " {inner.0}"
+    roles.push("r{at}={inner.1}")
+    start = end
+  }
+
+  (said, "and({roles.join(", ")})")
+}
+
+fn birds_grammar(has_style: Bool) -> Grammar {
+  lists = List.filled_by(19, index => rule_for_list(index + 2, has_style)).join("")
+  grammar_file.parse(birds + lists + fish)
+}
+
+type Position = Int where 0 <= it < 20
+
+test "a list of 20 is refused in little memory, whatever rules it out and wherever" (
+  seed: Int,
+  position: Position,
+) {
+  (verb, odd_one) = each(
+    ("sleep", "zebra"),  // A thing has no word.
+    ("fly", "bird"),     // The verb after the list has none.
+    ("sleep", "fish"),   // A thing's word is in a later lesson.
+    ("sleep", "whale"),  // A thing's feature is passed up to a rule that excludes it.
+    ("see", "bird"),     // The verb after the list disagrees.
+  )
+  var rng = random.new(seed), things = List.filled(20, Text("bird"))
+  things[position] = odd_one
+  meaning = parse_meaning("{verb}(who={random_grouping(edit rng, things).1})")
+  grammar = birds_grammar(has_style: false)
+  expect tasks.isolated(limits: small, () => sentences.for_meaning(grammar, meaning, 1)).is_empty()
+}
+
+test "wordings that the whole sentence can't use take little memory" (seed: Int) {
+  var rng = random.new(seed)
+  (list, who) = random_grouping(edit rng, List.filled(20, Text("bird")))
+  grammar = birds_grammar(has_style: true)
+  made = tasks.isolated(limits: small, () => {
+    sentences.for_meaning(grammar, parse_meaning("chant(who={who})"), 1)
+  })
+
+  expect made == ["{list} zu"]
 }

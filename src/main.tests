@@ -1,5 +1,7 @@
 // These tests run the real main on a simulated machine.
+import tasks
 import server/scenarios { CommandResult, becomes_true, run_command, start_command, write_file }
+import ./costs
 import ./samples
 
 const way_count = 30
@@ -156,6 +158,28 @@ test "check lists the answers, unless an exercise has none" with scenarios {
     expect run_command("check early")
       == refusal("the grammar, line 1: the lessons up to one have no sentence for yes")
   })
+}
+
+test "the lesson that a long list has to wait for is found in little memory" {
+  grammar = grammar_file.parse(samples.lists_text)
+  meaning = notation.parse_meaning("here(who={samples.birds_and("fish")})")
+  expect tasks.isolated(limits: costs.small, () => why_no_sentence(grammar, meaning, 1))
+    == "There's no sentence for {meaning} until the lesson two."
+}
+
+test "an exercise is refused in little memory, however many answers the earlier ones have" {
+  possible = "exercise \"Here.\" means here(who={samples.birds_and("fish")})"
+  (before, lesson) =
+    each((Text(""), "two"), (possible, "two"), ("{possible} lesson three", "three"))
+  meaning = notation.parse_meaning("see(who={samples.birds_and("fish")})")
+  grammar = grammar_file.parse(samples.lists_text + "{before} exercise \"See.\" means {meaning}")
+  mistake: Mistake? = tasks.isolated(limits: costs.small, () => {
+    _ = all_worksheets(grammar) catch e { return e }
+    none
+  })
+
+  expect mistake
+    == Mistake { line: 13, message: "the lessons up to {lesson} have no sentence for {meaning}" }
 }
 
 test "practice asks a lesson's exercises, and responds to each reply" with scenarios {

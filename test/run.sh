@@ -45,3 +45,42 @@ GRAMMAR
 "$PROGRAM" read ambiguous.grammar "bo$(repeat ' za bo' 10)" > out
 expect_line 'Understood in 16796 ways:'
 [ "$(sort -u out | wc -l)" -eq 16797 ]
+
+# A list of 20 has billions of wordings, and none is needed to say that there's no sentence.
+cat > lists.grammar <<'GRAMMAR'
+feature object: yes, no
+lesson one
+word "ba" Noun means bird
+word "bi" Noun means bird
+word "bu" Noun means bird
+word "fēlu" Verb[object=yes] means see
+rule Things = ?a:Noun "sa" ?b:Noun means and(first=?a, second=?b)
+rule Things = ?a:Things "sa" ?b:Noun means and(first=?a, second=?b)
+rule Sentence = ?who:Things ?v:Verb[object=no] means ?v(who=?who)
+rule Sentence = "zu" ?all:Things means here(who=?all)
+lesson two
+word "fo" Noun means fish
+GRAMMAR
+
+birds_and() { echo "$(repeat 'and(first=' 19)bird$(repeat ', second=bird)' 18), second=$1)"; }
+
+# Takes an exit code and a message, and then the program's arguments.
+expect_refusal() {
+  wanted=$1 message=$2 code=0
+  shift 2
+  timeout 5 "$PROGRAM" "$@" < /dev/null > out 2>&1 || code=$?
+  [ "$code" -eq "$wanted" ] || { echo "$1 exited with $code, and not $wanted"; exit 1; }
+  expect_line "$message"
+}
+
+meaning="here(who=$(birds_and zebra))"
+expect_refusal 1 "The grammar has no sentence for $meaning." make lists.grammar "$meaning"
+meaning="here(who=$(birds_and fish))"
+expect_refusal 1 "There's no sentence for $meaning until the lesson two." \
+  make lists.grammar "$meaning" --lesson one
+meaning="see(who=$(birds_and fish))"
+echo "exercise \"They see.\" means $meaning" >> lists.grammar
+refusal="bothways: the grammar, line 13: the lessons up to two have no sentence for $meaning"
+expect_refusal 2 "$refusal" check lists.grammar
+expect_refusal 2 "$refusal" practice lists.grammar
+expect_refusal 2 "$refusal" practice lists.grammar --lesson two
