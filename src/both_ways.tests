@@ -5,6 +5,7 @@ import ./grammar_file
 import ./grammars { Grammar }
 import ./meanings { Meaning, Role }
 import ./model { Construct, Facts, Toy }
+import ./plans
 import ./readings
 import ./replies
 import ./sentences
@@ -84,6 +85,7 @@ fn compare_with_model(seed: Int) -> Int {
     taught = toy.up_to_lesson(last_lesson).sentences().keys().group_by(pair => copy pair.1)
     for meaning in meanings {
       made = sentences.for_meaning(grammar, meaning, last_lesson)
+      expect plans.has_sentence(grammar, meaning, last_lesson) == not made.is_empty()
       expect made.filter(text => text.words().count() <= model.max_words).sorted()
         == (taught.get(facts_of(meaning)) else []).map(pair => copy pair.0).sorted()
     }

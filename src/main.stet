@@ -7,6 +7,7 @@ import ./grammar_file
 import ./grammars { Grammar, Mistake }
 import ./meanings { Meaning }
 import ./notation
+import ./plans
 import ./practice { Outcome }
 import ./replies
 import ./sentences
@@ -103,7 +104,7 @@ fn make(grammar: Grammar, meaning_text: Str, lesson: Text?) -> u8 {
 
 fn why_no_sentence(grammar: Grammar, meaning: Meaning, last_lesson: Size) -> Text {
   for index in last_lesson..grammar.lessons.size {
-    if not sentences.for_meaning(grammar, meaning, index + 1).is_empty() {
+    if plans.has_sentence(grammar, meaning, index + 1) {
       return "There's no sentence for {meaning} until the lesson {grammar.lessons[index].name}."
     }
   }
@@ -124,9 +125,7 @@ fn read_reply(grammar: Grammar, reply: Str) -> u8 {
 }
 
 fn all_worksheets(grammar: Grammar) -> List<Worksheet> {
-  var sheets = List<Worksheet>()
-  for number in 1..=grammar.lessons.size { sheets.push(worksheets.for_lesson(grammar, number)) }
-  sheets
+  worksheets.for_lessons(grammar, List.filled_by(grammar.lessons.size, index => index + 1))
 }
 
 fn check(grammar: Grammar) -> u8 {
@@ -136,8 +135,8 @@ fn check(grammar: Grammar) -> u8 {
 }
 
 fn run_practice(grammar: Grammar, lesson: Text?) -> u8 {
-  sheets: List<Worksheet> = match lesson {
-    some(name) => [worksheets.for_lesson(grammar, lesson_number(grammar, name))]
+  sheets = match lesson {
+    some(name) => worksheets.for_lessons(grammar, [lesson_number(grammar, name)])
     none => all_worksheets(grammar)
   }
 

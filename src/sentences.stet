@@ -4,6 +4,7 @@ import ./features { Features }
 import ./grammars { Grammar }
 import ./meanings { Meaning }
 import ./patterns { Bindings }
+import ./plans { Plan, Planner, bindings_for, goal_for }
 import ./readings
 import ./rules { Agreement, Rule }
 
@@ -12,10 +13,16 @@ type Phrase { features: Features, text: Text }
 // A rule's first few items, put into words.
 type Draft { agreement: Agreement, pieces: List<Text> }
 
-type Maker { grammar: read Grammar, last_lesson: Size, made: Map<Goal, List<Phrase>> = Map() }
-  claim every goal, phrases in @made {
+// It follows the planner, so it only words a phrase that's part of some whole sentence.
+type Maker {
+  grammar: read Grammar,
+  last_lesson: Size,
+  planner: Planner,
+  made: Map<(Goal, List<Features>), List<Phrase>> = Map(),  // by goal, and the wanted features
+}
+  claim every request, phrases in @made {
     every phrase in phrases {
-      can_say(rules_up_to(@grammar, @last_lesson), goal, phrase.text)
+      can_say(rules_up_to(@grammar, @last_lesson), request.0, phrase.text)
     }
   }
 
@@ -32,8 +39,10 @@ pub fn for_meaning(grammar: Grammar, meaning: Meaning, last_lesson: Size) -> Lis
   // Every sentence is built for that meaning from the words and rules taught so far.
   claim every sentence in result { is_taught_sentence(grammar, last_lesson, meaning, sentence) }
 
-  var maker = Maker { grammar, last_lesson }
-  phrases = maker.phrases_for(Goal { category: grammars.sentence, meaning })
+  var maker = Maker { grammar, last_lesson, planner: Planner(grammar, last_lesson) }
+  goal = Goal { category: grammars.sentence, meaning }
+  wanted = maker.planner.features_for(goal)
+  phrases = maker.phrases_for(goal, wanted)
   made = Set.of(phrases.map(phrase => copy phrase.text)).keys()
   for sentence in made {
     if not readings.include(grammar, sentence, meaning) {
@@ -44,11 +53,13 @@ pub fn for_meaning(grammar: Grammar, meaning: Meaning, last_lesson: Size) -> Lis
   made
 }
 
-fn Maker.phrases_for(edit self, goal: Goal) -> List<Phrase> {
+// Lists the phrases that have one of the wanted sets of features.
+fn Maker.phrases_for(edit self, goal: Goal, wanted: List<Features>) -> List<Phrase> {
   claim identical(@grammar, old @grammar) and @last_lesson == old @last_lesson
   claim every phrase in result { can_say(@taught(), goal, phrase.text) }
 
-  if @made.get(goal) is some(known) { return known }
+  request = (copy goal, copy wanted)
+  if @made.get(request) is some(known) { return known }
   var found = Set<Phrase>()
   grammar = @grammar
   for index in grammar.rules_making(goal.category, goal.meaning?.concept, @last_lesson) {
@@ -56,44 +67,26 @@ fn Maker.phrases_for(edit self, goal: Goal) -> List<Phrase> {
 
     rule = grammar.rules[index]
     bindings = bindings_for(rule, goal.meaning) else continue
-    for draft in @drafts_for(rule, bindings) {
+    plan = @planner.plan(rule, bindings, wanted) else continue
+    for draft in @drafts_for(rule, bindings, plan) {
       text = draft.pieces.join(" ")
       proof derivations.rule_makes_phrase(@taught(), goal, rule, bindings, draft.pieces, text)
       found.add(Phrase { features: rule.phrase_features(draft.agreement), text })
     }
   }
 
-  @made[goal] = found.keys()
+  @made[request] = found.keys()
   found.keys()
 }
 
-// Returns none if the rule can't have this meaning.
-fn bindings_for(rule: Rule, meaning: Meaning?) -> Bindings? {
-  pattern = rule.meaning else return Map<Text, Meaning>()
-  pattern.take_apart(meaning else panic("a category's rules all have meanings, or none do"))
-}
-
-// Fixes each feature that's part of the meaning. Returns none if the rule doesn't allow its value.
-fn first_agreement(rule: Rule, bindings: Bindings) -> Agreement? {
-  var agreement = rule.slots
-  for variable, slot in rule.slots_by_variable {
-    value = bindings.get(variable) else continue
-    if not value.roles.is_empty() or not agreement[slot].values.has(value.concept) { return none }
-    agreement[slot].values = [value.concept]
-  }
-
-  agreement
-}
-
-fn Maker.drafts_for(edit self, rule: Rule, bindings: Bindings) -> List<Draft> {
+fn Maker.drafts_for(edit self, rule: Rule, bindings: Bindings, plan: Plan) -> List<Draft> {
   claim identical(@grammar, old @grammar) and @last_lesson == old @last_lesson
   claim every draft in result {
     draft.pieces.size == rule.items.size
       and can_say_items(@taught(), rule.items, bindings, draft.pieces)
   }
 
-  agreement = first_agreement(rule, bindings) else return []
-  var drafts: List<Draft> = [Draft { agreement, pieces: [] }]
+  var drafts: List<Draft> = [Draft { agreement: plan.start, pieces: [] }]
   for index, item in rule.items {
     invariant every draft in drafts {
       draft.pieces.size == index and can_say_items(@taught(), rule.items, bindings, draft.pieces)
@@ -102,21 +95,17 @@ fn Maker.drafts_for(edit self, rule: Rule, bindings: Bindings) -> List<Draft> {
     match item {
       :spelling(spelling) => for edit draft in drafts { draft.pieces.push(spelling.text) }
       :part(part) => {
-        meaning = part.variable.map(variable => {
-          copy (bindings.get(variable) else panic("a part's variable is in the rule's meaning"))
-        })
-
-        candidates = @phrases_for(Goal { category: part.category, meaning })
+        steps = plan.steps.get(index) else panic("a plan has steps for each part")
+        wanted = Set.of(steps.map((before, _) => copy before.1)).keys()
+        candidates = @phrases_for(goal_for(part, bindings), wanted)
         drafts = drafts.flat_map(draft => candidates.filter_map(phrase => {
           Draft {
-            agreement: try part.agree(copy draft.agreement, phrase.features),
+            agreement: try steps.get((copy draft.agreement, copy phrase.features)),
             pieces: draft.pieces + [copy phrase.text],
           }
         }))
       }
     }
-
-    if drafts.is_empty() { break }
   }
 
   drafts

@@ -1,11 +1,33 @@
 // A lesson's exercises, with the sentences that answer them.
 import ./derivations { is_taught_sentence }
-import ./grammars { Exercise, Grammar, Mistake }
+import ./grammars { Exercise, Grammar, Lesson, Mistake }
+import ./plans
 import ./readings
 import ./sentences
 
 pub data Question { exercise: Exercise, answers: List<Text> } where not answers.is_empty()
 pub data Worksheet { lesson: Text, questions: List<Question> }
+
+// Answers can be costly, so none is made if any of the lessons' exercises has to be refused.
+pub fn for_lessons(grammar: Grammar, numbers: [Size]) -> List<Worksheet> {
+  for number in numbers {
+    lesson = grammar.lessons[number - 1]
+    for exercise in lesson.exercises {
+      if not plans.has_sentence(grammar, exercise.meaning, number) {
+        fail no_answer(lesson, exercise)
+      }
+    }
+  }
+
+  var sheets = List<Worksheet>()
+  for number in numbers { sheets.push(for_lesson(grammar, number)) }
+  sheets
+}
+
+fn no_answer(lesson: Lesson, exercise: Exercise) -> Mistake {
+  message = "the lessons up to {lesson.name} have no sentence for {exercise.meaning}"
+  Mistake { line: exercise.line, message }
+}
 
 // Fails if an exercise can't be answered from this lesson and the ones before it.
 pub fn for_lesson(grammar: Grammar, number: Size) -> Worksheet {
@@ -31,11 +53,7 @@ pub fn for_lesson(grammar: Grammar, number: Size) -> Worksheet {
   var questions = List<Question>()
   for exercise in lesson.exercises {
     answers = sentences.for_meaning(grammar, exercise.meaning, number)
-    if answers.is_empty() {
-      message = "the lessons up to {lesson.name} have no sentence for {exercise.meaning}"
-      fail Mistake { line: exercise.line, message }
-    }
-
+    if answers.is_empty() { fail no_answer(lesson, exercise) }
     questions.push(Question { exercise, answers })
   }
 

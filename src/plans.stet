@@ -1,0 +1,120 @@
+// Works out how a meaning can be said by features alone, without putting any of it into words. Each
+// part of a meaning has few sets of features, however many wordings it has.
+import ./derivations { Goal }
+import ./features { Features }
+import ./grammars { Grammar }
+import ./meanings { Meaning }
+import ./patterns { Bindings }
+import ./rules { Agreement, Part, Rule }
+
+// For one part, the agreement that follows from an earlier one and a phrase's features.
+pub type Steps = Map<(Agreement, Features), Agreement>
+
+// The ways that a rule's parts can agree. `steps` is by the position of the item.
+pub data Plan { start: Agreement, steps: Map<Size, Steps> = Map(), ends: Set<Agreement> }
+
+pub type Planner {
+  grammar: read Grammar,
+  last_lesson: Size,
+  features_by_goal: Map<Goal, List<Features>> = Map(),
+}
+
+// It uses no word or rule from after `last_lesson`.
+pub fn Planner.new(grammar: Grammar, last_lesson: Size) -> Planner {
+  Planner { grammar, last_lesson }
+}
+
+pub fn has_sentence(grammar: Grammar, meaning: Meaning, last_lesson: Size) -> Bool {
+  var planner = Planner(grammar, last_lesson)
+  not planner.features_for(Goal { category: grammars.sentence, meaning }).is_empty()
+}
+
+// Lists each set of features that a phrase for the goal can have.
+pub fn Planner.features_for(edit self, goal: Goal) -> List<Features> {
+  if @features_by_goal.get(goal) is some(known) { return known }
+  var found = Set<Features>()
+  grammar = @grammar
+  for index in grammar.rules_making(goal.category, goal.meaning?.concept, @last_lesson) {
+    rule = grammar.rules[index]
+    bindings = bindings_for(rule, goal.meaning) else continue
+    plan = @whole_plan(rule, bindings) else continue
+    for end in plan.ends { found.add(rule.phrase_features(end)) }
+  }
+
+  @features_by_goal[goal] = found.keys()
+  found.keys()
+}
+
+// Keeps just the steps that lead to a phrase with wanted features, and returns none if none do.
+pub fn Planner.plan(edit self, rule: Rule, bindings: Bindings, wanted: [Features]) -> Plan? {
+  var plan = try @whole_plan(rule, bindings)
+  plan.ends.retain(end => wanted.has(rule.phrase_features(end)))
+  if plan.ends.is_empty() { return none }
+
+  var useful = plan.ends
+  for index in reverse 0..rule.items.size {
+    edit steps = plan.steps.get(index) else continue
+    steps.retain((_, after) => useful.has(after))
+    useful = Set.of(steps.map((before, _) => copy before.0))
+  }
+
+  plan
+}
+
+// Returns none if the rule's parts can't all be said, or can't agree.
+fn Planner.whole_plan(edit self, rule: Rule, bindings: Bindings) -> Plan? {
+  start = try first_agreement(rule, bindings)
+  var plan = Plan { start, ends: Set.of([start]) }
+  for index, item in rule.items {
+    :part(part) = item else continue
+    choices = @features_for(goal_for(part, bindings))
+    finished = part.slots.filter(slot => not is_used_after(rule, index, slot))
+    var steps = Map<(Agreement, Features), Agreement>()
+    for before in plan.ends {
+      for features in choices {
+        var after = part.agree(copy before, features) else continue
+
+        // Otherwise a rule with many parts would have an agreement for each mix of their features.
+        for slot in finished { after[slot] = start[slot] }
+        steps[(copy before, copy features)] = after
+      }
+    }
+
+    if steps.is_empty() { return none }
+    plan.ends = Set.of(steps.values())
+    plan.steps[index] = steps
+  }
+
+  plan
+}
+
+fn is_used_after(rule: Rule, index: Size, slot: Size) -> Bool {
+  rule.phrase_slots.has(slot)
+    or rule.items[index + 1..].any(item => item is :part(part) and part.slots.has(slot))
+}
+
+pub fn goal_for(part: Part, bindings: Bindings) -> Goal {
+  meaning = part.variable.map(variable => {
+    copy (bindings.get(variable) else panic("a part's variable is in the rule's meaning"))
+  })
+
+  Goal { category: part.category, meaning }
+}
+
+// Returns none if the rule can't have this meaning.
+pub fn bindings_for(rule: Rule, meaning: Meaning?) -> Bindings? {
+  pattern = rule.meaning else return Map<Text, Meaning>()
+  pattern.take_apart(meaning else panic("a category's rules all have meanings, or none do"))
+}
+
+// Fixes each feature that's part of the meaning. Returns none if the rule doesn't allow its value.
+fn first_agreement(rule: Rule, bindings: Bindings) -> Agreement? {
+  var agreement = rule.slots
+  for variable, slot in rule.slots_by_variable {
+    value = bindings.get(variable) else continue
+    if not value.roles.is_empty() or not agreement[slot].values.has(value.concept) { return none }
+    agreement[slot].values = [value.concept]
+  }
+
+  agreement
+}
