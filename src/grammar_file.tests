@@ -44,6 +44,11 @@ test "a comment ends at a soft line break" {
   expect parse(text).rules.size == 2
 }
 
+test "a no-break space or a zero-width space doesn't get a grammar refused" {
+  pasted = each("word\u{a0}\"zu\" Sentence means yes", "word \"zu\" Sentence\u{200b} means yes")
+  expect parse(pasted).rules == parse(`word "zu" Sentence means yes`).rules
+}
+
 test "a mistake in the notation is reported with its line" {
   (text, expected) = each(
     (`wrod "a" A`, "3: expected feature, lesson, word, rule or exercise"),

@@ -127,6 +127,22 @@ test "a long mark is printed as the teachers or the learner typed it" with scena
   })
 }
 
+test "a pasted grammar and a pasted meaning make a sentence, with its own spaces" with scenarios {
+  with_tool(() => {
+    write_file(
+      "pasted",
+      """
+        feature\u{a0}number:\u{2003}one,\u{202f}two
+        lesson one
+        \u{a0}\u{a0}word\u{a0}"vel\u{a0}sā" Noun\u{200b}[number=two] means bi\u{ad}rd
+        rule Sentence =\u{3000}?x:Noun[number=?n] means ?x(number=?n,\u{a0}near=yes)
+        """,
+    )
+    expect run_command("make pasted 'bird(near=yes,\u{a0}number=\u{200b}two)'")
+      == CommandResult { stdout: "vel\u{a0}sā\n" }
+  })
+}
+
 test "a reply can't send control codes to the terminal" with scenarios {
   with_tool(() => {
     expect run_command("read demo 'a\u{1b}c'").stdout.ends_with("grammar: \"a\u{fffd}c\"\n")
