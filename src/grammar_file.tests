@@ -1,3 +1,5 @@
+import ./samples
+
 const declared = "feature number: one, two, many\nfeature tense: past, future\n"
 
 // Returns what's said about `text`, which begins on line 3.
@@ -47,6 +49,54 @@ test "a comment ends at a soft line break" {
 test "a no-break space or a zero-width space doesn't get a grammar refused" {
   pasted = each("word\u{a0}\"zu\" Sentence means yes", "word \"zu\" Sentence\u{200b} means yes")
   expect parse(pasted).rules == parse(`word "zu" Sentence means yes`).rules
+}
+
+const spelling = "vel\u{a0}#\u{200b}sā"
+const prompt = "\u{2003}Say\u{ad} it."
+
+// A grammar that has each part of the notation, with `change` made to all that's outside its
+// quotes. A comment has a stray quote, and a spelling has a #, so neither can be taken for the
+// other.
+fn changed_outside_quotes(change: fn(Str) -> Text) -> Text {
+  change("feature n : a , b # a 6\" nail\n lesson ba\u{304}la word ")
+    + "\"{spelling}\""
+    + change(" W [ n = a | b ] means w\n\n rule Sentence = ? x : W [ n = ? n : a ] ")
+    + "\"{spelling}\""
+    + change(" means ? x ( n = ? n , p = q ) exercise ")
+    + "\"{prompt}\""
+    + change(" means w ( n = a , p = q ) ")
+}
+
+fn expect_no_effect(change: fn(Str) -> Text) {
+  plain = parse(changed_outside_quotes(text => Text(text)))
+  text = changed_outside_quotes(change)
+  grammar = parse(text)
+  expect grammar.rules == plain.rules and grammar.lessons == plain.lessons
+  expect grammar.rules[0].items is [:spelling(word)] and word.text == spelling
+  expect grammar.lessons[0].exercises[0].prompt == prompt
+  expect parse(text + change("\n word a")) fails Mistake {
+    line: 5,
+    message: `expected some words in straight "quotes"`,
+  }
+}
+
+test "outside quotes, every kind of space is a plain one" {
+  spaces = samples.spaces()
+  expect spaces.size == 18
+  for space in spaces { expect_no_effect(text => text.replace(" ", space)) }
+}
+
+test "outside quotes, every invisible character is ignored, wherever it is" {
+  set_time_limit(120s)
+  invisibles = samples.invisibles()
+  expect invisibles.size > 4000
+  for invisible in invisibles {
+    expect_no_effect(text => samples.interleaved(text, invisible))
+  }
+}
+
+test "an invisible character doesn't join two line breaks into one" {
+  expect complaint("\r\u{200b}\nwrod") == "5: expected feature, lesson, word, rule or exercise"
 }
 
 test "a mistake in the notation is reported with its line" {

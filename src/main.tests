@@ -143,6 +143,15 @@ test "a pasted grammar and a pasted meaning make a sentence, with its own spaces
   })
 }
 
+test "a lesson is found by its name, if either was pasted with an invisible character"
+    with scenarios {
+  with_tool(() => {
+    (declared, asked) = (each("one", "o\u{ad}ne\u{fe0f}"), each("one", "o\u{ad}ne\u{fe0f}"))
+    write_file("pasted", "lesson {declared} word \"zu\" Sentence means yes")
+    expect run_command("make pasted yes --lesson {asked}") == CommandResult { stdout: "zu\n" }
+  })
+}
+
 test "a reply can't send control codes to the terminal" with scenarios {
   with_tool(() => {
     expect run_command("read demo 'a\u{1b}c'").stdout.ends_with("grammar: \"a\u{fffd}c\"\n")

@@ -1,3 +1,5 @@
+import ./samples
+
 fn complaint(text: Str) -> Text {
   _ = parse_meaning(text) catch e { return e.message }
   "none"
@@ -12,6 +14,21 @@ test "a meaning prints with its roles in order" {
 test "long vowels count in a meaning's names too" {
   expect parse_meaning("ba\u{304}la") == parse_meaning("bāla")
   expect parse_meaning("bala") != parse_meaning("bāla")
+}
+
+test "every kind of space in a meaning is a plain one, and invisible characters are ignored" {
+  text = " see ( who = ba\u{304}la , tense = past ) "
+  spaces = samples.spaces() + ["\n", "\r", "\u{b}", "\u{c}", "\u{85}", "\u{2028}", "\u{2029}"]
+  pasted = spaces.map(space => text.replace(" ", space))
+    + samples.invisibles().map(invisible => samples.interleaved(text, invisible))
+  for meaning in pasted {
+    expect "{parse_meaning(meaning)}" == "see(tense=past, who=bāla)"
+  }
+}
+
+test "a space still ends a name, and a mistake's column counts only what can be seen" {
+  expect parse_meaning("see\u{a0}you") fails _
+  expect parse_meaning("s\u{200b}ee(\u{3000}") fails scan.ParseError { column: 6, .. }
 }
 
 test "a meaning can be nested 1,000 deep" {

@@ -1,4 +1,5 @@
 // Grammars that several modules' tests use.
+import unicode
 import ./grammar_file
 import ./grammars { Grammar }
 
@@ -24,6 +25,27 @@ pub const lists_text = """
 // The meaning of a list of 19 birds and one more thing.
 pub fn birds_and(last: Str) -> Text {
   "and(first=".repeat(19) + "bird" + ", second=bird)".repeat(18) + ", second={last})"
+}
+
+fn characters_where(is_wanted: fn(Char) -> Bool) -> List<Text> {
+  var found = List<Text>()
+  for code in 0..0x110000 {
+    if Char.of(u32(code)) is some(c) and is_wanted(c) { found.push("{c}") }
+  }
+
+  found
+}
+
+// All of Unicode's spaces, apart from its line breaks.
+pub fn spaces() -> List<Text> {
+  characters_where(c => c == '\t' or unicode.category(c).label == "Zs")
+}
+
+pub fn invisibles() -> List<Text> { characters_where(c => unicode.is_default_ignorable(c)) }
+
+// Puts `extra` before and after each character.
+pub fn interleaved(text: Str, extra: Str) -> Text {
+  extra + text.char_list().map(c => "{c}{extra}").join("")
 }
 
 pub fn demo() -> Grammar { grammar_file.parse(demo_text) }
