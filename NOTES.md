@@ -11,6 +11,7 @@
 7. All words and rules come from the teachers' file. The demonstration's words are invented.
 8. A word's clash is the same whether its values for that feature are written in one entry or in
    several that are otherwise alike. If entries can be joined in several ways, any will do.
+9. The kind of space between the parts of a grammar never changes an answer.
 
 ## Other rules that a user would notice
 - Lessons limit the sentences that are made, but a reply is read with the whole grammar.
@@ -23,7 +24,8 @@
   So a first word that disagrees with two later ones counts as two clashes.
 - An apostrophe or a hyphen is part of a word, and a curled apostrophe is the same as a straight one.
   A raised dot or an overline is part of a word too. On their own, all of these are just punctuation.
-- An invisible character, such as a soft hyphen, is ignored when words are compared.
+- An invisible character, such as a soft hyphen, is ignored when words are compared, and in the name
+  after `--lesson`. The column of a mistake in a meaning doesn't count it.
 - A letter followed by a combining macron is the same as the single marked letter. No other mark,
   such as two dots, stands in for it.
 - An unknown word gets no "did you mean", since that would compare words without their marks.

@@ -32,8 +32,29 @@ fn with_line_feeds(file: Str) -> Text {
   text
 }
 
+const quote_or_comment = ascii_set("\"#")
+
+// Quoted text stays as it was written. So does a comment, in which a quote opens nothing.
+fn with_plain_notation(text: Str) -> Text {
+  var input = scan.new(text), plain = ""
+  while not input.is_at_end() {
+    plain.add(notation.with_plain_spaces(input.eat_until_one_of(quote_or_comment)))
+    start = input.offset()
+    if input.eat("\"") {
+      _ = input.eat_until('"')
+      _ = input.eat("\"")
+    } else {
+      _ = input.eat_until('\n')
+    }
+
+    plain.add(input.text_since(start))
+  }
+
+  plain
+}
+
 pub fn parse(file: Str) -> Grammar fails Mistake {
-  text = with_line_feeds(file.trim_prefix("\u{feff}"))
+  text = with_plain_notation(with_line_feeds(file))
   var reader = Reader {
     input: scan.new(text, scan.Comments { line: "#" }),
     lines: scan.LineIndex.new(text),

@@ -3,6 +3,7 @@ import unicode
 import ./features { Features }
 import ./meanings { Meaning }
 import ./rules { Rule }
+import ./words
 
 // The category of whole sentences.
 pub const sentence = "Sentence"
@@ -77,13 +78,16 @@ pub fn Grammar.rules_making(self, category: Str, concept: Text?, last_lesson: Si
   found.sorted().filter(index => @rules[index].lesson <= last_lesson)
 }
 
+// A name from the command line has to be evened out as those in the file were.
+fn name_key(name: Str) -> Text { unicode.nfc(words.visible_part(name)) }
+
 // Lessons count from 1.
 pub fn Grammar.lesson_number(self, name: Str) -> Size? {
   claim match result {
-    some(number) => 1 <= number <= @lessons.size and @lessons[number - 1].name == unicode.nfc(name)
-    none => not @lessons.any(lesson => lesson.name == unicode.nfc(name))
+    some(number) => 1 <= number <= @lessons.size and @lessons[number - 1].name == name_key(name)
+    none => not @lessons.any(lesson => lesson.name == name_key(name))
   }
 
-  wanted = unicode.nfc(name)
+  wanted = name_key(name)
   (try @lessons.find_where(lesson => lesson.name == wanted)) + 1
 }

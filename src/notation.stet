@@ -4,6 +4,20 @@ import scan { Scanner }
 import unicode
 import ./meanings { Meaning }
 import ./patterns { Core, Pattern }
+import ./words
+
+// The scanner only knows ASCII's spaces. This makes any other space a plain one, and drops
+// invisible characters. Line feeds stay, since lines are counted.
+pub fn with_plain_spaces(text: Str) -> Text {
+  var plain = ""
+  for c in text.chars {
+    if words.is_visible(c) {
+      plain.push_char(if c.is_space() and c != '\n' { ' ' } else { c })
+    }
+  }
+
+  plain
+}
 
 fn is_name_char(c: Char) -> Bool {
   unicode.is_letter(c)
@@ -68,7 +82,8 @@ pub fn read_meaning(edit input: Scanner) -> Meaning {
 }
 
 pub fn parse_meaning(text: Str) -> Meaning {
-  var input = scan.new(text)
+  plain = with_plain_spaces(text)
+  var input = scan.new(plain)
   meaning = read_meaning(edit input)
   input.expect_end()
   meaning

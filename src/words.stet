@@ -16,7 +16,11 @@ fn is_separator(c: Char) -> Bool {
 }
 
 // Pasted text can hold characters that nobody sees, such as a soft hyphen.
-fn is_visible(c: Char) -> Bool { not unicode.is_default_ignorable(c) }
+pub fn is_visible(c: Char) -> Bool { not unicode.is_default_ignorable(c) }
+
+pub fn visible_part(text: Str) -> Text {
+  unicode.split_where(text, c => not is_visible(c)).join("")
+}
 
 // A hyphen or an apostrophe on its own is just punctuation.
 fn is_word(typed: Str) -> Bool {
@@ -26,7 +30,7 @@ fn is_word(typed: Str) -> Bool {
 // Evens out capitals, the curled apostrophes that phones put in, and the two ways that Unicode has
 // to write a marked letter. It must never remove a mark, as the usual search foldings do.
 fn key_of(typed: Str) -> Text {
-  visible = unicode.split_where(typed, c => not is_visible(c)).join("")
+  visible = visible_part(typed)
   unicode.nfc(unicode.lower_simple(unicode.nfd(visible))).replace("’", "'").replace("‘", "'")
 }
 
