@@ -4,14 +4,24 @@ import ./meanings { Meaning }
 import ./patterns { Bindings, Pattern }
 
 // One way for a phrase to get its meaning. Each variable takes any meaning of its source node.
-pub data Way { pattern: Pattern, sources: Map<Text, Size> }
+pub data Way { pattern: Pattern, sources: Map<Text, Size> } where pattern.is_bound_by(sources)
 
 pub type Forest { nodes: List<List<Way>> }
+  // A node comes after its sources.
+  claim every node, ways in @nodes {
+    every way in ways {
+      every _, source in way.sources { source < node }
+    }
+  }
 
 pub fn Forest.new() -> Forest { Forest { nodes: [] } }
 
-// Returns the new node, which comes after its sources.
+pub fn Forest.has_nodes(self, nodes: [Size]) -> Bool { nodes.all(node => node < @nodes.size) }
+
+// Returns the new node.
 pub fn Forest.add(edit self, take ways: List<Way>) -> Size {
+  require ways.all(way => way.sources.all((_, source) => source < @nodes.size))
+
   @nodes.push(ways)
   @nodes.size - 1
 }
@@ -31,9 +41,13 @@ spec fn Way.draws_from(self, listing: Listing, bindings: Bindings) -> Bool {
   }
 }
 
+spec fn Way.has_sources_in(self, listing: Listing) -> Bool {
+  every _, source in @sources { listing.has(source) }
+}
+
 // Whether `found` has all that the way can make from its sources' meanings.
 spec fn Way.is_covered(self, listing: Listing, found: [Meaning]) -> Bool {
-  (every _, source in @sources { listing.has(source) }) and every bindings: Bindings {
+  @has_sources_in(listing) and every bindings: Bindings {
     every meaning: Meaning {
       if @draws_from(listing, bindings) and @gives(bindings, meaning) { found.has(meaning) }
     }
@@ -54,6 +68,9 @@ pub spec fn Forest.means(self, node: Size, meaning: Meaning) -> Bool {
 }
 
 pub fn Forest.meanings_of(self, tops: [Size]) -> Set<Meaning> {
+  require @has_nodes(tops)
+  claim never panics except ["deep recursion", "deep values"]
+  claim terminates
   claim every meaning: Meaning {
     every top in tops {
       if @means(top, meaning) { result.has(meaning) }
@@ -65,6 +82,7 @@ pub fn Forest.meanings_of(self, tops: [Size]) -> Set<Meaning> {
   for node, ways in @nodes {
     invariant @is_complete(listing)
     invariant every listed, _ in listing { listed < node }
+    invariant every earlier in needed { earlier >= node or listing.has(earlier) }
 
     if not needed.has(node) { continue }
     found = meanings_by(ways, listing)
@@ -87,17 +105,46 @@ pub fn Forest.meanings_of(self, tops: [Size]) -> Set<Meaning> {
   all
 }
 
+// Whether the set has the sources of each of its nodes, from `first` on.
+spec fn Forest.has_sources_within(self, within: Set<Size>, first: Int) -> Bool {
+  every node, ways in @nodes {
+    if node >= first and within.has(node) {
+      every way in ways {
+        every _, source in way.sources { within.has(source) }
+      }
+    }
+  }
+}
+
 fn Forest.nodes_within(self, tops: [Size]) -> Set<Size> {
+  claim every top in tops { result.has(top) }
+  claim @has_sources_within(result, 0)
+
   var within = Set.of(tops)
   for node, ways in reverse @nodes {
+    invariant @has_sources_within(within, node)
+
     if not within.has(node) { continue }
-    for way in ways { within.extend(way.sources.values()) }
+    spec before = within
+    for at, way in ways {
+      invariant every other: Size {
+        within.has(other)
+          == (before.has(other) or any done in ways[..at] {
+            any _, source in done.sources { source == other }
+          })
+      }
+
+      within.extend(way.sources.values())
+    }
   }
 
   within
 }
 
 fn meanings_by(ways: [Way], listing: Listing) -> List<Meaning> {
+  proved require every way in ways { way.has_sources_in(listing) }
+  claim never panics except ["deep recursion", "deep values"]
+  claim terminates
   claim every way in ways { way.is_covered(listing, result) }
 
   var found = Set<Meaning>()
@@ -111,6 +158,9 @@ fn meanings_by(ways: [Way], listing: Listing) -> List<Meaning> {
 }
 
 fn Way.meanings(self, listing: Listing) -> List<Meaning> {
+  proved require @has_sources_in(listing)
+  claim never panics except ["deep recursion", "deep values"]
+  claim terminates
   claim @is_covered(listing, result)
 
   all = @all_bindings(listing)
@@ -133,7 +183,7 @@ fn Way.meanings(self, listing: Listing) -> List<Meaning> {
       }
     }
 
-    if @pattern.fill(bindings) is some(meaning) { found.push(meaning) }
+    if @pattern.fill_bound(bindings) is some(meaning) { found.push(meaning) }
   }
 
   found
@@ -141,7 +191,13 @@ fn Way.meanings(self, listing: Listing) -> List<Meaning> {
 
 // Lists each combination of the sources' meanings.
 fn Way.all_bindings(self, listing: Listing) -> List<Bindings> {
-  claim every _, source in @sources { listing.has(source) }
+  proved require @has_sources_in(listing)
+  claim never panics except ["deep recursion", "deep values"]
+  claim terminates
+  claim every bindings in result {
+    every variable, _ in @sources { bindings.has(variable) }
+  }
+
   claim every wanted: Bindings {
     if @draws_from(listing, wanted) {
       any bindings in result {
@@ -152,6 +208,10 @@ fn Way.all_bindings(self, listing: Listing) -> List<Bindings> {
 
   var all: List<Bindings> = [Map()]
   for variable, source in @sources {
+    invariant every bindings in all {
+      every done, _ in @sources { _rest.has(done) or bindings.has(done) }
+    }
+
     invariant every wanted: Bindings {
       if @draws_from(listing, wanted) {
         any bindings in all {
@@ -167,6 +227,12 @@ fn Way.all_bindings(self, listing: Listing) -> List<Bindings> {
 }
 
 fn with_each(all: [Bindings], variable: Text, candidates: [Meaning]) -> List<Bindings> {
+  claim every bindings in result {
+    bindings.has(variable) and any earlier in all {
+      every other, _ in earlier { bindings.has(other) }
+    }
+  }
+
   claim every earlier in all {
     every meaning in candidates {
       any bindings in result {
@@ -186,6 +252,7 @@ fn with_each(all: [Bindings], variable: Text, candidates: [Meaning]) -> List<Bin
 
 // Follows one meaning down from the tops, so it doesn't matter how many others they have.
 pub fn Forest.has_meaning(self, tops: [Size], meaning: Meaning) -> Bool {
+  require @has_nodes(tops)
   claim if result {
     any top in tops { @means(top, meaning) }
   }

@@ -18,6 +18,9 @@ Meaning is Equal
 
 Meaning is Shown {
   fn text(self) -> Text {
+    claim never panics except ["deep recursion"]
+    claim terminates
+
     if @roles.is_empty() { return @concept }
     roles = @roles.map(role => "{role.name}={role.filler.text()}").join(", ")
     "{@concept}({roles})"

@@ -18,6 +18,26 @@ pub fn Pattern.variables(self) -> List<Text> {
   names
 }
 
+pub spec fn Pattern.uses(self, name: Str) -> Bool {
+  (@core is :variable(own) and own == name) or any role in @roles { role.1.uses(name) }
+}
+
+// Whether each of the pattern's variables has a value.
+pub fn Pattern.is_bound_by<T>(self, values: Map<Text, T>) -> Bool {
+  claim if result {
+    every name: Text {
+      if @uses(name) { values.has(name) }
+    }
+  }
+
+  if @core is :variable(name) and not values.has(name) { return false }
+  for (_, inner) in @roles {
+    if not inner.is_bound_by(values) { return false }
+  }
+
+  true
+}
+
 // Whether the pattern stands for the meaning, given these bindings. `fill` and `take_apart` are
 // both proved to follow this, and so agree with each other.
 pub spec fn Pattern.gives(self, bindings: Bindings, meaning: Meaning) -> Bool {
@@ -53,6 +73,18 @@ pub spec fn includes(larger: Bindings, smaller: Bindings) -> Bool {
 
 // Returns none if a role would be filled twice. Every variable has to be bound.
 pub fn Pattern.fill(self, bindings: Bindings) -> Meaning? {
+  if not @is_bound_by(bindings) { panic("a variable isn't bound") }
+  @fill_bound(bindings)
+}
+
+// The same, for a caller that proves that they are, and so knows that it won't panic.
+pub fn Pattern.fill_bound(self, bindings: Bindings) -> Meaning? {
+  proved require every name: Text {
+    if @uses(name) { bindings.has(name) }
+  }
+
+  claim never panics except ["deep recursion", "deep values"]
+  claim terminates
   claim if result is some(filled) { @gives(bindings, filled) }
   claim every whole: Meaning {
     if @gives(bindings, whole) { result == whole }
@@ -60,7 +92,7 @@ pub fn Pattern.fill(self, bindings: Bindings) -> Meaning? {
 
   var meaning = match @core {
     :concept(name) => Meaning(name)
-    :variable(name) => copy (bindings.get(name) else panic("a variable isn't bound"))
+    :variable(name) => copy (bindings.get(name) else panic("it's proved to be bound"))
   }
 
   // Going backward undoes `gives_from` a role at a time. What's built so far fits the rest of the
@@ -76,7 +108,7 @@ pub fn Pattern.fill(self, bindings: Bindings) -> Meaning? {
     }
 
     proof roles_can_be_taken_off(self, bindings, index)
-    filler = inner.fill(bindings)
+    filler = inner.fill_bound(bindings)
 
     // If any meaning fits, neither way of giving up below is taken.
     prove every concept: Text {

@@ -29,8 +29,7 @@ pub fn of_text(grammar: Grammar, text: Str) -> List<Meaning> {
     if Parse(grammar, text).means(meaning) { result.has(meaning) }
   }
 
-  parse = Parse(grammar, text)
-  parse.forest.meanings_of(parse.sentences).keys().sorted_by(meaning => "{meaning}")
+  Parse(grammar, text).meanings()
 }
 
 // Looks for one reading without listing the others, of which there may be millions.
@@ -41,6 +40,20 @@ pub fn include(grammar: Grammar, text: Str, meaning: Meaning) -> Bool {
 
   parse = Parse(grammar, text)
   parse.forest.has_meaning(parse.sentences, meaning)
+}
+
+// Whether `include` comes to an end and finds the meaning. By the claim on `replies.reads_back`,
+// `read` then does too.
+pub spec fn passes_check(grammar: Grammar, text: Str, meaning: Meaning) -> Bool {
+  include(grammar, text, meaning) returns _ and include(grammar, text, meaning)
+}
+
+fn Parse.meanings(self) -> List<Meaning> {
+  require @forest.has_nodes(@sentences)
+  claim never panics except ["deep recursion", "deep values"]
+  claim terminates
+
+  @forest.meanings_of(@sentences).keys().sorted_by(meaning => "{meaning}")
 }
 
 spec fn Parse.means(self, meaning: Meaning) -> Bool {

@@ -97,3 +97,16 @@ fn quote_text(quote: Quote, typed: [Word]) -> Text {
     else => "\"{phrase}\" (by the rules on lines {quote.lines.map(line => "{line}").join(" and ")})"
   }
 }
+
+// Does all that `read` does with a sentence, short of printing. The program never calls this, since
+// it lists every reading. It's here for its claim, which says that wherever the quick check in
+// `make` passes, `read` comes to an end without a panic, and finds that meaning. Only running out
+// of memory or stack can stop it.
+pub fn reads_back(grammar: Grammar, text: Str, meaning: Meaning) -> Bool {
+  claim same as readings.include except ["deep recursion", "deep values"]
+
+  if not readings.include(grammar, text, meaning) { return false }
+  if not readings.of_text(grammar, text).has(meaning) { return false }
+  _ = describe(interpret(grammar, text), text)
+  true
+}

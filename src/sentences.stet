@@ -36,6 +36,9 @@ pub fn for_meaning(grammar: Grammar, meaning: Meaning, last_lesson: Size) -> Lis
     if readings.of_text(grammar, sentence) returns all { all.has(meaning) }
   }
 
+  // Each passes the check after which `read` can't stop, by the claim on `replies.reads_back`.
+  claim every sentence in result { readings.passes_check(grammar, sentence, meaning) }
+
   // Every sentence is built for that meaning from the words and rules taught so far.
   claim every sentence in result { is_taught_sentence(grammar, last_lesson, meaning, sentence) }
 

@@ -1,6 +1,7 @@
 import printf
 import ./grammar_file
 import ./notation { parse_meaning }
+import ./replies
 import ./samples
 
 fn make_demo(meaning: Str) -> List<Text> {
@@ -74,6 +75,22 @@ test "words and lessons that differ only in their long marks are kept apart, bot
       expect readings.of_text(grammar, typed) == [Meaning(word)]
     }
   }
+}
+
+test "a long sentence that was made reads back, and so does an ambiguous one" {
+  (list_size, owner_count) = each((1, 100), (9, 0), (4, 30))
+  grammar = grammar_file.parse(
+    samples.demo_text + """
+      rule Group = ?x:NounPhrase means ?x
+      rule Group = ?x:Group "sa" ?y:Group means and(left=?x, right=?y)
+      rule Sentence = "bo" ?x:Group means here(who=?x)
+      """
+  )
+  last = "child(number=one, owner=".repeat(owner_count) + "me(number=one)" + ")".repeat(owner_count)
+  who = "and(left=me(number=one), right=".repeat(list_size - 1) + last + ")".repeat(list_size - 1)
+  meaning = parse_meaning("here(who={who})")
+  expect for_meaning(grammar, meaning, 4) is [sentence]
+    and replies.reads_back(grammar, sentence, meaning)
 }
 
 // Returns false if the grammar is refused. What's read is the sentence as main would print it.

@@ -42,6 +42,7 @@ pub fn for_lesson(grammar: Grammar, number: Size) -> Worksheet {
     every question in result.questions {
       every answer in question.answers {
         is_taught_sentence(grammar, number, question.exercise.meaning, answer)
+          and readings.passes_check(grammar, answer, question.exercise.meaning)
           and if readings.of_text(grammar, answer) returns all {
             all.has(question.exercise.meaning)
           }

@@ -64,6 +64,13 @@ GRAMMAR
 
 birds_and() { echo "$(repeat 'and(first=' 19)bird$(repeat ', second=bird)' 18), second=$1)"; }
 
+# The proof that a sentence reads back leaves out the stack, so this tries the deepest meaning.
+meaning="here(who=$(repeat 'and(first=' 998)fish$(repeat ', second=fish)' 998))"
+"$PROGRAM" make lists.grammar "$meaning" > out
+sentence=$(cat out)
+"$PROGRAM" read lists.grammar "$sentence" > out
+expect_line "  $meaning"
+
 # Takes an exit code and a message, and then the program's arguments.
 expect_refusal() {
   wanted=$1 message=$2 code=0
