@@ -159,7 +159,7 @@ fn meanings_by(ways: [Way], listing: Listing) -> List<Meaning> {
 
 fn Way.meanings(self, listing: Listing) -> List<Meaning> {
   proved require @has_sources_in(listing)
-  claim never panics except ["deep recursion", "deep values"]
+  claim never panics except ["deep recursion"]
   claim terminates
   claim @is_covered(listing, result)
 
@@ -192,7 +192,7 @@ fn Way.meanings(self, listing: Listing) -> List<Meaning> {
 // Lists each combination of the sources' meanings.
 fn Way.all_bindings(self, listing: Listing) -> List<Bindings> {
   proved require @has_sources_in(listing)
-  claim never panics except ["deep recursion", "deep values"]
+  claim never panics
   claim terminates
   claim every bindings in result {
     every variable, _ in @sources { bindings.has(variable) }

@@ -24,10 +24,8 @@ pub spec fn Pattern.uses(self, name: Str) -> Bool {
 
 // Whether each of the pattern's variables has a value.
 pub fn Pattern.is_bound_by<T>(self, values: Map<Text, T>) -> Bool {
-  claim if result {
-    every name: Text {
-      if @uses(name) { values.has(name) }
-    }
+  claim result == every name: Text {
+    if @uses(name) { values.has(name) }
   }
 
   if @core is :variable(name) and not values.has(name) { return false }
@@ -83,7 +81,7 @@ pub fn Pattern.fill_bound(self, bindings: Bindings) -> Meaning? {
     if @uses(name) { bindings.has(name) }
   }
 
-  claim never panics except ["deep recursion", "deep values"]
+  claim never panics except ["deep recursion"]
   claim terminates
   claim if result is some(filled) { @gives(bindings, filled) }
   claim every whole: Meaning {

@@ -90,6 +90,8 @@ fn Parse.add_span(edit self, grammar: Grammar, span: Span, builds: [Build]) {
   }
 
   var nodes = Map<Kind, Size>()
+
+  // allow(slow-guard): it looks at each way just once.
   for kind, ways in ways_by_kind { nodes[kind] = @forest.add(ways) }
   @nodes_by_span[span] = nodes
 }
