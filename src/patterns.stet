@@ -71,6 +71,11 @@ pub spec fn includes(larger: Bindings, smaller: Bindings) -> Bool {
 
 // Returns none if a role would be filled twice. Every variable has to be bound.
 pub fn Pattern.fill(self, bindings: Bindings) -> Meaning? {
+  claim if result is some(filled) { @gives(bindings, filled) }
+  claim every whole: Meaning {
+    if @gives(bindings, whole) { result == whole }
+  }
+
   if not @is_bound_by(bindings) { panic("a variable isn't bound") }
   @fill_bound(bindings)
 }
