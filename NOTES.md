@@ -7,6 +7,7 @@
 4. A reply that the grammar doesn't cover is called unrecognized, and never wrong.
 5. Features are only said to clash if the reply has no reading, and the values shown really differ.
    No word is said to call for less than it allows, unless what else narrowed it is named too.
+   Entries that differ in more than one feature's values count as different words here.
 6. A lesson's sentences use only the words and rules of that lesson and the ones before it.
 7. All words and rules come from the teachers' file. The demonstration's words are invented.
 8. A word's clash is the same whether its values for that feature are written in one entry or in
