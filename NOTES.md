@@ -13,6 +13,10 @@
 8. A word's clash is the same whether its values for that feature are written in one entry or in
    several that are otherwise alike. If entries can be joined in several ways, any will do.
 9. The kind of space between the parts of a grammar never changes an answer.
+10. Without `--count`, an exercise gives every filling that its lessons can say, once, and no other.
+11. Every answer reads back to its question's meaning, and uses nothing from a later lesson.
+12. With the same grammar, count and seed, an exercise gives the same questions in `practice`,
+    `worksheet` and `check`, with or without `--lesson`.
 
 ## Other rules that a user would notice
 - Lessons limit the sentences that are made, but a reply is read with the whole grammar.
@@ -46,7 +50,20 @@
   `"sōl" (by the rule on line 4) is two`.
 - When a reply means something else, practice lists how its nearest reading differs.
 - Practice gives no score and saves nothing. Its summary counts unrecognized replies apart.
-- An exercise that its lessons can't answer stops `check`, and stops `practice` before it begins.
+- An exercise that its lessons can't answer, or can't fill in, stops `check`. It stops `practice` and
+  `worksheet` before they begin, unless `--lesson` leaves it out.
+- A stray brace or an unknown listed name stops every command. The line given is the one on which
+  its exercise or gloss begins.
+- A listed name may come from anywhere in the file, even a later lesson. Lists with no name in common
+  aren't a mistake in themselves: their blank just has no filling.
+- Two different blanks may take the same name. A repeated blank in a gloss has to fit the same name
+  each time, though the roles under it may differ.
+- Only a blank's name goes between a prompt's braces, with no spaces or question mark. Invisible
+  characters there are ignored.
+- A count or a seed is written in digits alone, and may be of any size. A seed without a count has
+  no effect.
+- A draw fills the blanks in the order that they're written, and prefers a name that the blank hasn't
+  had yet. It goes by an exercise's lesson and its place there, and not by its line.
 - A feature variable stands for one feature, and has to be used at least twice in its rule.
 - A word can't be silent. For an unmarked form, write a second rule without the word.
 - Quoted text can't hold a straight double quote, a tab or a line break.
