@@ -106,6 +106,7 @@ test "a mistake in the notation is reported with its line" {
     ("lesson a lesson a", "3: there's already a lesson called a"),
     (`exercise "Hi" means hi`, "3: an exercise has to be in a lesson"),
     (`lesson a exercise "Hi" hi`, "3: expected means"),
+    ("rule A = ?x:B means ?x:b", "3: expected feature, lesson, word, rule or exercise"),
     ("feature size: big, big", "3: the value big is given twice"),
     ("word a A", `3: expected some words in straight "quotes"`),
     ("word \"a A\nword \"b\" B", "3: expected a closing quote"),

@@ -4,6 +4,7 @@ import scan { Scanner }
 import unicode
 import ./meanings { Meaning }
 import ./patterns { Core, Pattern }
+import ./templates { NameList, Template }
 import ./words
 
 // The scanner only knows ASCII's spaces. This makes any other space a plain one, and drops
@@ -40,10 +41,24 @@ pub fn read_variable(edit input: Scanner) -> Text? {
   "?" + read_name(edit input, "a variable's name")
 }
 
-fn read_nested_pattern(edit input: Scanner) -> Pattern {
+// bird|child
+fn read_listed_names(edit input: Scanner) -> Set<Text> {
+  var names = Set<Text>()
+  loop {
+    names.add(read_name(edit input, "a name for the blank"))
+    if not input.eat_token("|") { return names }
+  }
+}
+
+// Adds the blanks' lists to `lists`. That's none in a rule, whose variables can't have any.
+fn read_nested_pattern(edit input: Scanner, edit lists: List<NameList>?) -> Pattern {
   max_depth 1000  // This only keeps the stack from overflowing.
 
   core = if read_variable(edit input) is some(name) {
+    if edit lists is some(found) and input.eat_token(":") {
+      found.push(NameList { blank: name, names: read_listed_names(edit input) })
+    }
+
     Core.variable(name)
   } else {
     Core.concept(read_name(edit input, "a meaning"))
@@ -58,16 +73,35 @@ fn read_nested_pattern(edit input: Scanner) -> Pattern {
     }
 
     input.expect_token("=")
-    pattern.roles.push((role, read_nested_pattern(edit input)))
+    pattern.roles.push((role, read_nested_pattern(edit input, edit lists)))
     if input.eat_token(")") { return pattern }
     if not input.eat_token(",") { fail input.error("expected a comma or a closing bracket") }
   }
 }
 
-pub fn read_pattern(edit input: Scanner) -> Pattern {
-  read_nested_pattern(edit input) catch TooDeep {} {
+fn read_whole_pattern(edit input: Scanner, edit lists: List<NameList>?) -> Pattern {
+  read_nested_pattern(edit input, edit lists) catch TooDeep {} {
     fail input.error("the meaning is nested too deeply")
   }
+}
+
+pub fn read_pattern(edit input: Scanner) -> Pattern {
+  var lists: List<NameList>? = none
+  read_whole_pattern(edit input, edit lists)
+}
+
+pub fn read_template(edit input: Scanner) -> Template {
+  var lists: List<NameList>? = List<NameList>()
+  pattern = read_whole_pattern(edit input, edit lists)
+  Template(pattern, lists else panic("lists are only added to"))
+}
+
+pub fn parse_template(text: Str) -> Template {
+  plain = with_plain_spaces(text)
+  var input = scan.new(plain)
+  template = read_template(edit input)
+  input.expect_end()
+  template
 }
 
 pub fn read_meaning(edit input: Scanner) -> Meaning {
