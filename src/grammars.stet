@@ -24,6 +24,7 @@ pub type Grammar {
   vocabulary: Set<Text> = Set(),  // the key of every word
   by_first_word: Map<Text, List<Size>> = Map(),
   by_first_category: Map<Text, List<Size>> = Map(),
+  by_category: Map<Text, List<Size>> = Map(),
   by_result: Map<(Text, Text?), List<Size>> = Map(),  // by category, and the concept if it's fixed
 }
   claim every key, indexes in @by_result {
@@ -46,6 +47,7 @@ pub fn Grammar.new(
       :part(part) => grammar.by_first_category.get_or_insert(part.category, []).push(index)
     }
 
+    grammar.by_category.get_or_insert(rule.category, []).push(index)
     concept: Text? = if rule.meaning?.core is some(:concept(name)) { name } else { none }
     grammar.by_result.get_or_insert((copy rule.category, concept), []).push(index)
   }
@@ -76,6 +78,11 @@ pub fn Grammar.rules_making(self, category: Str, concept: Text?, last_lesson: Si
   }
 
   found.sorted().filter(index => @rules[index].lesson <= last_lesson)
+}
+
+// The same, for a phrase with any concept.
+pub fn Grammar.rules_of_category(self, category: Str, last_lesson: Size) -> List<Size> {
+  (@by_category.get(category) else []).filter(index => @rules[index].lesson <= last_lesson)
 }
 
 // A name from the command line has to be evened out as those in the file were.

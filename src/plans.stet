@@ -88,7 +88,7 @@ fn Planner.whole_plan(edit self, rule: Rule, bindings: Bindings) -> Plan? {
   plan
 }
 
-fn is_used_after(rule: Rule, index: Size, slot: Size) -> Bool {
+pub fn is_used_after(rule: Rule, index: Size, slot: Size) -> Bool {
   rule.phrase_slots.has(slot)
     or rule.items[index + 1..].any(item => item is :part(part) and part.slots.has(slot))
 }
