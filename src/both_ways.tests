@@ -11,13 +11,13 @@ import ./replies
 import ./sentences
 import ./words
 
-const grammar_count = 300
+pub const grammar_count = 300
 
 // The limit is on sentences of up to three words. A few grammars go far past it, and have so many
 // readings for four words that comparing them would take minutes.
 const max_short_readings = 150
 
-fn accepted_grammar(seed: Int) -> (Toy, Grammar) {
+pub fn accepted_grammar(seed: Int) -> (Toy, Grammar) {
   var rng = random.new(seed)
   loop {
     toy = Toy.random(edit rng)
@@ -34,7 +34,7 @@ fn facts_of(meaning: Meaning, path: Str = "") -> Facts {
 }
 
 // The meanings that differ from this one by a concept, or by a role that's missing or added.
-fn near_misses(meaning: Meaning) -> List<Meaning> {
+pub fn near_misses(meaning: Meaning) -> List<Meaning> {
   var near = ["k", "x", "y"].map(concept => {
     var renamed = Meaning(concept)
     for role in meaning.roles { _ = renamed.add_role(role) }

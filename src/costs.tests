@@ -1,9 +1,10 @@
 // A short answer mustn't cost as much as listing everything that could have gone into it.
 import random { Rng }
 import tasks
+import ./fillings { Fillings }
 import ./grammar_file
 import ./grammars { Grammar }
-import ./notation { parse_meaning }
+import ./notation { parse_meaning, parse_template }
 import ./readings
 import ./replies
 import ./samples
@@ -191,4 +192,25 @@ test "wordings that the whole sentence can't use take little memory" (seed: Int)
   })
 
   expect made == ["{list} zu"]
+}
+
+test "millions of fillings are ruled out in little memory, whatever rules them out" {
+  rules = """
+    rule Sentence = ?s:Sentence "di" ?p:Phrase[class=c2] means ?s(with=?p)
+    rule Sentence = ?s:Sentence "za" ?a:Noun[class=c0] ?b:Noun[class=c1] means ?s(from=?a, to=?b)
+    rule Sentence = ?s:Sentence "za" ?a:Noun[class=c1] ?b:Noun[class=c0] means ?s(from=?a, to=?b)
+    rule Sentence = ?s:Sentence "lo" ?a:Noun[class=?c] ?b:Noun[class=?c] means ?s(as=?a, like=?b)
+    rule Sentence = ?a:Sentence "sa" ?b:Sentence means and(left=?a, right=?b)
+    """
+  added = each(
+    "when=?w",                         // No rule adds the role.
+    "with=?z(number=?k)",              // No noun has the class.
+    "as=?v, like=?z",                  // No verb is a noun.
+    "from=?y, to=?y",                  // Any noun fits either place, but none fits both.
+    "from=?x, to=?y, as=?x, like=?y",  // Any noun fits either blank, but no two fit together.
+  )
+  right = "{samples.someone_sees.trim_suffix(")")}, {added})"
+  template = parse_template(each(right, "and(left={samples.someone_sees}, right={right})"))
+  grammar = grammar_file.parse(samples.large_text() + rules)
+  expect tasks.isolated(limits: small, () => Fillings(grammar, template, 1).is_empty())
 }

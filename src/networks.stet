@@ -67,3 +67,15 @@ pub fn Network.names_for(self, top: Size, filling: Filling, blank: Text) -> List
 
   names.into_list()
 }
+
+// Names are alike if they're in just the same ways, so that they could change places.
+pub fn Network.group_alike(self, names: [Text]) -> List<List<Text>> {
+  var places = Map<Text, List<(Size, Size)>>()
+  for node in 0..@nodes.size {
+    for at, way in @nodes.key_at(node) {
+      for name in way.names { places.get_or_insert(name, []).push((node, at)) }
+    }
+  }
+
+  names.group_by(name => copy places.get(name)).values()
+}

@@ -49,3 +49,25 @@ pub fn interleaved(text: Str, extra: Str) -> Text {
 }
 
 pub fn demo() -> Grammar { grammar_file.parse(demo_text) }
+
+// "Someone sees something", which has 54 million fillings in `large_text`.
+pub const someone_sees = "?v(tense=?t, who=?x(number=?n), what=?y(number=?m))"
+
+// Has 200 nouns and 50 verbs. The odd nouns are in one class, and the even ones in the other.
+pub fn large_text() -> Text {
+  nouns = List.filled_by(200, at => "word \"bo{at}\" Noun[class=c{at % 2}] means n{at}\n")
+  verbs = List.filled_by(50, at => "word \"fe{at}\" Verb means v{at}\n")
+  """
+    feature tense: past, present, future
+    feature number: one, two, many
+    feature class: c0, c1, c2
+    lesson one
+    word "zu" Tense[tense=past] word "vel" Tense[tense=present] word "bo" Tense[tense=future]
+    word "sel" Article[number=one] word "sil" Article[number=two] word "sōl" Article[number=many]
+    rule Phrase[class=?c] = Article[number=?n] ?x:Noun[class=?c] means ?x(number=?n)
+    rule Sentence = Tense[tense=?t] ?v:Verb ?a:Phrase ?b:Phrase means ?v(tense=?t, who=?a, what=?b)
+
+    """
+    + nouns.join("")
+    + verbs.join("")
+}

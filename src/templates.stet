@@ -1,7 +1,7 @@
 // A template is a meaning that may have blanks, as in `?v(who=?x:bird|child)`. Unlike a rule's
 // variable, a blank stands for just one name, and has only the roles that are written after it.
 import ./meanings { Meaning }
-import ./patterns { Pattern }
+import ./patterns { Core, Pattern }
 
 // The names that are listed after a blank. A repeated blank can have several lists.
 pub data NameList { blank: Text, names: Set<Text> }
@@ -30,6 +30,21 @@ Template is Shown {
 
 pub fn Template.allows(self, blank: Str, name: Str) -> Bool {
   @lists.all(list => list.blank != blank or list.names.has(name))
+}
+
+pub fn Template.repeated_blanks(self) -> List<Text> {
+  @blanks.filter(blank => mention_count(@pattern, :variable(blank)) > 1)
+}
+
+fn mention_count(pattern: Pattern, core: Core) -> Int {
+  (if pattern.core == core { 1 } else { 0 })
+    + pattern.roles.sum(role => mention_count(role.1, core))
+}
+
+// Sorts fillings by their meanings, as readings are.
+pub fn Template.in_order(self, take fillings: List<Filling>) -> List<Filling> {
+  fillings.sort_by(filling => "{filled(@pattern, filling)}")
+  fillings
 }
 
 // Returns none if it has blanks.
