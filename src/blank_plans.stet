@@ -153,14 +153,14 @@ fn Planner.settled(
   var next = Map<Agreement, List<Way>>()
   for before, ways in progress {
     if targets.is_empty() {
-      next.get_or_insert(leaving(before, rule, slot, before[slot].values), []).extend(ways)
+      next.get_or_insert(leaving(copy before, rule, slot, before[slot].values), []).extend(ways)
       continue
     }
 
     earlier = @network.add(ways)
     for value in before[slot].values {
       way = @naming(targets, value) else continue
-      after = leaving(before, rule, slot, [value])
+      after = leaving(copy before, rule, slot, [value])
       next.get_or_insert(after, []).push(Way { ..way, parts: [earlier] })
     }
   }

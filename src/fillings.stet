@@ -3,6 +3,7 @@
 import ./blank_plans
 import ./grammars { Grammar }
 import ./networks { Network }
+import ./plans
 import ./templates { Filling, Template }
 
 pub type Fillings {
@@ -22,6 +23,14 @@ pub fn Fillings.new(grammar: Grammar, template: Template, last_lesson: Size) -> 
   Fillings { template, network, top, repeated }
 }
 
+// Whether the lessons can say any filling. A template without blanks has just one to try.
+pub fn exist(grammar: Grammar, template: Template, last_lesson: Size) -> Bool {
+  match template.complete_meaning() {
+    some(meaning) => plans.has_sentence(grammar, meaning, last_lesson)
+    none => not Fillings(grammar, template, last_lesson).is_empty()
+  }
+}
+
 pub fn Fillings.is_empty(self) -> Bool { not @can_finish(Map()) }
 
 // Returns each filling once, in the order that readings are listed.
@@ -35,7 +44,7 @@ fn Fillings.collect(self, filling: Filling, edit found: List<Filling>) {
   if not @can_finish(filling) { return }
   blank = @template.blanks.get(filling.size) else return found.push(filling)
   for name in @network.names_for(@top, filling, blank) {
-    @collect(with_name(filling, blank, name), edit found)
+    @collect(with_name(copy filling, blank, name), edit found)
   }
 }
 
@@ -58,7 +67,7 @@ fn Fillings.can_finish(self, filling: Filling) -> Bool {
       + groups.filter_map(group => copy group.first_where(name => not used.has(name)))
 
     // Otherwise a blank that no name fits would be found out for each mix of the others' names.
-    if not names.any(name => @network.allows(@top, with_name(filling, blank, name))) {
+    if not names.any(name => @network.allows(@top, with_name(copy filling, blank, name))) {
       return false
     }
 
@@ -66,5 +75,5 @@ fn Fillings.can_finish(self, filling: Filling) -> Bool {
   }
 
   (blank, names) = choices.min_by(choice => choice.1.size) else return true
-  names.any(name => @can_finish(with_name(filling, blank, name)))
+  names.any(name => @can_finish(with_name(copy filling, blank, name)))
 }

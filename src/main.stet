@@ -3,14 +3,14 @@ import cli
 import io
 import printf
 import system
+import ./fillings { Fillings }
 import ./grammar_file
 import ./grammars { Grammar, Mistake }
-import ./meanings { Meaning }
 import ./notation
-import ./plans
 import ./practice { Outcome }
 import ./replies
 import ./sentences
+import ./templates { Template }
 import ./worksheets { Question, Worksheet }
 
 // Makes practice sentences from meanings, and reads learners' replies, with one grammar.
@@ -75,11 +75,11 @@ fn last_lesson_for(grammar: Grammar, lesson: Text?) -> Size {
 }
 
 fn make(grammar: Grammar, meaning_text: Str, lesson: Text?) -> u8 {
-  // It prints all the sentences for that meaning and lesson, and nothing else.
+  // It prints all the lines for that meaning and lesson, and nothing else.
   claim show.calls.size <= 1
   claim if succeeds {
-    asked = notation.parse_meaning(meaning_text)
-    all = sentences.for_meaning(grammar, asked, last_lesson_for(grammar, lesson))
+    asked = notation.parse_template(meaning_text)
+    all = made_lines(grammar, asked, last_lesson_for(grammar, lesson))
     if all.is_empty() {
       show never called
     } else {
@@ -87,14 +87,19 @@ fn make(grammar: Grammar, meaning_text: Str, lesson: Text?) -> u8 {
     }
   }
 
-  meaning = notation.parse_meaning(meaning_text) catch e {
+  template = notation.parse_template(meaning_text) catch e {
     fail Failure { message: "the meaning, column {e.column}: {e.message}" }
   }
 
+  if not template.lists.is_empty()
+      and template.complaint_about_lists(grammar.names()) is some(complaint) {
+    fail Failure { message: "the meaning: {complaint}" }
+  }
+
   last_lesson = last_lesson_for(grammar, lesson)
-  made = sentences.for_meaning(grammar, meaning, last_lesson)
+  made = made_lines(grammar, template, last_lesson)
   if made.is_empty() {
-    io.print_error(why_no_sentence(grammar, meaning, last_lesson))
+    io.print_error(why_no_sentence(grammar, template, last_lesson))
     return 1
   }
 
@@ -102,14 +107,34 @@ fn make(grammar: Grammar, meaning_text: Str, lesson: Text?) -> u8 {
   0
 }
 
-fn why_no_sentence(grammar: Grammar, meaning: Meaning, last_lesson: Size) -> Text {
-  for index in last_lesson..grammar.lessons.size {
-    if plans.has_sentence(grammar, meaning, index + 1) {
-      return "There's no sentence for {meaning} until the lesson {grammar.lessons[index].name}."
+fn made_lines(grammar: Grammar, template: Template, last_lesson: Size) -> List<Text> {
+  // Without blanks, the lines are all of the meaning's sentences.
+  claim if template.complete_meaning() is some(asked) {
+    result == sentences.for_meaning(grammar, asked, last_lesson)
+  }
+
+  if template.complete_meaning() is some(meaning) {
+    return sentences.for_meaning(grammar, meaning, last_lesson)
+  }
+
+  var lines = List<Text>()
+  for filling in Fillings(grammar, template, last_lesson).all() {
+    meaning = templates.filled(template.pattern, filling)
+    lines.push("{meaning}")
+    for sentence in sentences.for_meaning(grammar, meaning, last_lesson) {
+      lines.push("  {sentence}")
     }
   }
 
-  "The grammar has no sentence for {meaning}."
+  lines
+}
+
+fn why_no_sentence(grammar: Grammar, template: Template, last_lesson: Size) -> Text {
+  // A lesson can say all that the earlier ones can, so only a few have to be tried.
+  later = List.filled_by(grammar.lessons.size - last_lesson, index => last_lesson + index + 1)
+  first = later.partition_point(number => not fillings.exist(grammar, template, number))
+  number = later.get(first) else return "The grammar has no sentence for {template}."
+  "There's no sentence for {template} until the lesson {grammar.lessons[number - 1].name}."
 }
 
 fn read_reply(grammar: Grammar, reply: Str) -> u8 {

@@ -26,6 +26,7 @@ fn with_tool(scene: fn()) {
       ("tiny", `word "zu" Sentence means yes`),
       ("early", `lesson one exercise "Yes!" means yes lesson two word "zu" Sentence means yes`),
       ("many", many_ways()),
+      ("two", samples.two_lessons()),
       ("broken", "\nword zu"),
     ],
     scene,
@@ -187,7 +188,7 @@ test "check lists the answers, unless an exercise has none" with scenarios {
 
 test "the lesson that a long list has to wait for is found in little memory" {
   grammar = grammar_file.parse(samples.lists_text)
-  meaning = notation.parse_meaning("here(who={samples.birds_and("fish")})")
+  meaning = notation.parse_template("here(who={samples.birds_and("fish")})")
   expect tasks.isolated(limits: costs.small, () => why_no_sentence(grammar, meaning, 1))
     == "There's no sentence for {meaning} until the lesson two."
 }
@@ -258,5 +259,67 @@ test "each exercise is shown before its reply is awaited" with scenarios {
     learner.type_text("zu dāsi sel bāla\n")
     expect becomes_true(1s, () => learner.stdout().contains("The two children will sleep."))
     learner.signal(:kill)
+  })
+}
+
+test "make prints each filled-in meaning, and then its sentences" with scenarios {
+  with_tool(() => {
+    early = """
+      sleep(tense=past, who=bird(number=many))
+        zu lūmo sōl bāla
+      sleep(tense=past, who=bird(number=one))
+        zu lūmo sel bāla
+      sleep(tense=past, who=bird(number=two))
+        zu lūmo sōl bāla
+      sleep(tense=past, who=child(number=one))
+        zu lūmo sel fim
+
+      """
+    expect run_command("make two '?v(tense=?t, who=?x(number=?n))' --lesson one")
+      == CommandResult { stdout: early }
+
+    meaning = "sleep(who=?x:fish|bird(owner=child(number=?n:one|two), number=?n), tense=past)"
+    owned = """
+      sleep(tense=past, who=bird(number=one, owner=child(number=one)))
+        zu lūmo sel bāla za sel fim
+      sleep(tense=past, who=bird(number=two, owner=child(number=two)))
+        zu lūmo sōl bāla za sōl fīm
+      sleep(tense=past, who=fish(number=one, owner=child(number=one)))
+        zu lūmo sel bala za sel fim
+        zu lūmo sel sibo za sel fim
+      sleep(tense=past, who=fish(number=two, owner=child(number=two)))
+        zu lūmo sōl bala za sōl fīm
+        zu lūmo sōl sibo za sōl fīm
+
+      """
+    expect run_command("make two '{meaning}'") == CommandResult { stdout: owned }
+  })
+}
+
+test "make names the first later lesson that has a filling, if there is one" with scenarios {
+  with_tool(() => {
+    (meaning, lesson) = each(
+      ("sing(tense=?t, who=me(number=?n))", "pronouns"),
+      ("?v(tense=?t, what=?x(number=?n), who=?x(number=?n))", "objects"),
+      ("sing(tense=?t, who=?x(number=?n, quality=?q))", "describing"),
+    )
+    expect run_command("make demo '{meaning}' --lesson actions") == CommandResult {
+      exit_code: 1,
+      stderr: "There's no sentence for {meaning} until the lesson {lesson}.\n",
+    }
+
+    expect run_command("make demo '?v:see|we(tense=?t)' --lesson actions") == CommandResult {
+      exit_code: 1,
+      stderr: "The grammar has no sentence for ?v(tense=?t) with ?v:see|we.\n",
+    }
+  })
+}
+
+test "make refuses a listed name that the grammar doesn't have" with scenarios {
+  with_tool(() => {
+    name = each("chlid", "Bird", "bāla", "number", "Noun", "who")
+    expect run_command("make two 'sleep(tense=past, who=?x:bird|{name}(number=one))'") == refusal(
+      "the meaning: ?x lists {name}, which isn't a feature's value, or a word's or rule's concept"
+    )
   })
 }

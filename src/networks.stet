@@ -16,7 +16,8 @@ pub fn Network.new() -> Network { Network { nodes: Set() } }
 pub fn Network.add(edit self, ways: [Way]) -> Size {
   var names_by_way = Map<Way, Set<Text>>()
   for way in ways {
-    names_by_way.get_or_insert(Way { ..way, names: [] }, Set()).extend(way.names)
+    names_by_way.get_or_insert(Way { blanks: way.blanks, parts: way.parts }, Set())
+      .extend(way.names)
   }
 
   node = names_by_way.map((way, names) => Way { ..way, names: names.keys().sorted() })

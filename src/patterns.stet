@@ -18,6 +18,11 @@ pub fn Pattern.variables(self) -> List<Text> {
   names
 }
 
+pub fn Pattern.add_concepts_to(self, edit names: Set<Text>) {
+  if @core is :concept(name) { names.add(name) }
+  for (_, inner) in @roles { inner.add_concepts_to(edit names) }
+}
+
 pub spec fn Pattern.uses(self, name: Str) -> Bool {
   (@core is :variable(own) and own == name) or any role in @roles { role.1.uses(name) }
 }

@@ -71,3 +71,28 @@ pub fn large_text() -> Text {
     + nouns.join("")
     + verbs.join("")
 }
+
+// Puts `first` at the end of the first lesson, on line 12, and `second` at the end of the other.
+pub fn two_lessons(first: Str = "", second: Str = "") -> Text {
+  """
+    feature tense: past, present
+    feature number: one, two, many
+    lesson one
+    word "zu" Tense[tense=past]
+    word "lūmo" Verb means sleep
+    word "sel" Article[number=one]
+    word "sōl" Article[number=two|many]
+    word "bāla" Noun means bird
+    word "fim" Noun[number=one] means child
+    rule Phrase = Article[number=?n] ?x:Noun[number=?n] means ?x(number=?n)
+    rule Sentence = Tense[tense=?t] ?v:Verb ?who:Phrase means ?v(tense=?t, who=?who)
+    {first}
+    lesson two
+    word "vel" Tense[tense=present]
+    word "fīm" Noun[number=two|many] means child
+    word "bala" Noun means fish
+    word "sibo" Noun means fish
+    rule Phrase = ?x:Phrase "za" ?o:Phrase means ?x(owner=?o)
+    {second}
+    """
+}

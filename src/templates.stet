@@ -32,6 +32,19 @@ pub fn Template.allows(self, blank: Str, name: Str) -> Bool {
   @lists.all(list => list.blank != blank or list.names.has(name))
 }
 
+// A misspelled name would otherwise lose its questions without a word.
+pub fn Template.complaint_about_lists(self, known: Set<Text>) -> Text? {
+  for list in @lists {
+    for name in list.names {
+      if not known.has(name) {
+        return "{list.blank} lists {name}, which isn't a feature's value, or a word's or rule's concept"
+      }
+    }
+  }
+
+  none
+}
+
 pub fn Template.repeated_blanks(self) -> List<Text> {
   @blanks.filter(blank => mention_count(@pattern, :variable(blank)) > 1)
 }
