@@ -4,10 +4,10 @@ import tasks
 import ./fillings { Fillings }
 import ./grammar_file
 import ./grammars { Grammar }
-import ./notation { parse_meaning, parse_template }
+import ./notation { parse_template }
 import ./readings
 import ./replies
-import ./samples
+import ./samples { parse_meaning }
 import ./sentences
 import ./worksheets
 

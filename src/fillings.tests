@@ -3,10 +3,10 @@ import ./both_ways
 import ./grammar_file
 import ./meanings { Meaning }
 import ./model
-import ./notation { parse_meaning, parse_template }
+import ./notation { parse_template }
 import ./plans
 import ./readings
-import ./samples
+import ./samples { parse_meaning }
 
 pub fn texts(template: Template, found: [Filling]) -> List<Text> {
   found.map(filling => "{templates.filled(template.pattern, filling)}")

@@ -3,10 +3,12 @@ import scan { Scanner }
 import unicode
 import ./features { Choice, common_values }
 import ./grammars { Exercise, Grammar, Lesson, Mistake }
-import ./notation { read_meaning, read_name, read_pattern, read_variable }
+import ./notation { read_name, read_pattern, read_template, read_variable }
 import ./patterns { Pattern }
+import ./prompts { Prompt }
 import ./rules { Item, Part, Rule, Spelling }
 import ./soundness
+import ./templates { Template }
 import ./words
 
 type Reader {
@@ -15,6 +17,7 @@ type Reader {
   values_by_feature: Map<Text, List<Text>> = Map(),
   rules: List<Rule> = [],
   lessons: List<Lesson> = [],
+  with_lists: List<(Int, Template)> = [],  // by line, to be checked once all the names are known
 }
 
 // The slots of the rule that's being read.
@@ -66,7 +69,17 @@ pub fn parse(file: Str) -> Grammar fails Mistake {
 
   soundness.check(reader.rules)
   features = reader.values_by_feature.map((feature, values) => Choice { feature, values })
-  Grammar(features, reader.rules, reader.lessons)
+  grammar = Grammar(features, reader.rules, reader.lessons)
+  check_lists(grammar, reader.with_lists)
+  grammar
+}
+
+fn check_lists(grammar: Grammar, with_lists: [(Int, Template)]) {
+  if with_lists.is_empty() { return }
+  known = grammar.names()
+  for (line, template) in with_lists {
+    if template.complaint_about_lists(known) is some(message) { fail Mistake { line, message } }
+  }
 }
 
 fn Reader.read_statement(edit self) {
@@ -77,7 +90,7 @@ fn Reader.read_statement(edit self) {
     "lesson" => @read_lesson()
     "word" => @read_word(line)
     "rule" => @read_rule(line)
-    "exercise" => @read_exercise(line)
+    "exercise" => @read_exercise(start, line)
     else => fail @input.error_at(start, "expected feature, lesson, word, rule or exercise")
   }
 }
@@ -111,13 +124,24 @@ fn Reader.read_lesson(edit self) {
   @lessons.push(Lesson { name })
 }
 
-// exercise "I slept." means sleep(tense=past, who=me)
-fn Reader.read_exercise(edit self, line: Int) {
+// exercise "The {x} slept." means sleep(tense=past, who=?x)
+fn Reader.read_exercise(edit self, start: Size, line: Int) {
   if @lessons.is_empty() { fail @input.error("an exercise has to be in a lesson") }
-  prompt = @read_quoted()
+  text = @read_quoted()
+  template = @read_means(line)
+  prompt = Prompt(text, template) catch _ {
+    blanks = template.blanks.map(blank => "\{{blank.trim_prefix("?")}}").join(", ")
+    fail @input.error_at(start, "a brace in the prompt has to enclose one of its blanks: {blanks}")
+  }
+
+  @lessons[@lessons.size - 1].exercises.push(Exercise { line, prompt, template })
+}
+
+fn Reader.read_means(edit self, line: Int) -> Template {
   if not @input.eat_keyword("means", keyword_letters) { fail @input.error("expected means") }
-  exercise = Exercise { line, prompt, meaning: read_meaning(edit @input) }
-  @lessons[@lessons.size - 1].exercises.push(exercise)
+  template = read_template(edit @input)
+  if not template.lists.is_empty() { @with_lists.push((line, template)) }
+  template
 }
 
 // word "fīm" Noun[number=two|many] means child

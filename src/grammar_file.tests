@@ -73,7 +73,7 @@ fn expect_no_effect(change: fn(Str) -> Text) {
   grammar = parse(text)
   expect grammar.rules == plain.rules and grammar.lessons == plain.lessons
   expect grammar.rules[0].items is [:spelling(word)] and word.text == spelling
-  expect grammar.lessons[0].exercises[0].prompt == prompt
+  expect grammar.lessons[0].exercises[0].prompt.filled(Map()) == prompt
   expect parse(text + change("\n word a")) fails Mistake {
     line: 5,
     message: `expected some words in straight "quotes"`,
@@ -122,4 +122,12 @@ test "a mistake in the notation is reported with its line" {
     ("rule A[number=?n:one] = B[number=?n:two]", "3: no value of number is left for this variable"),
   )
   expect complaint(text) == expected
+}
+
+test "a listed name can be any feature's value, or a concept at any depth, anywhere in the file" {
+  expect parse("""
+    lesson one exercise "Say it." means ?x:unused|outer|inner
+    lesson two feature mood: unused
+    rule Sentence = "zu" means outer(role=inner)
+    """) succeeds
 }

@@ -1,9 +1,9 @@
 // The teachers' words and rules.
-import unicode
 import ./features { Features }
-import ./meanings { Meaning }
+import ./notation { name_key }
+import ./prompts { Prompt }
 import ./rules { Rule }
-import ./words
+import ./templates { Template }
 
 // The category of whole sentences.
 pub const sentence = "Sentence"
@@ -11,8 +11,8 @@ pub const sentence = "Sentence"
 // Something that the teachers have to mend in their file.
 pub data Mistake { line: Int, message: Text }
 
-// A meaning for learners to put into words. `prompt` asks for it in the teachers' own way.
-pub data Exercise { line: Int, prompt: Text, meaning: Meaning }
+// Each filling of the template is a meaning for learners to put into words.
+pub data Exercise { line: Int, prompt: Prompt, template: Template }
 
 pub data Lesson { name: Text, exercises: List<Exercise> = [] }
 
@@ -94,9 +94,6 @@ pub fn Grammar.rules_making(self, category: Str, concept: Text?, last_lesson: Si
 pub fn Grammar.rules_of_category(self, category: Str, last_lesson: Size) -> List<Size> {
   (@by_category.get(category) else []).filter(index => @rules[index].lesson <= last_lesson)
 }
-
-// A name from the command line has to be evened out as those in the file were.
-fn name_key(name: Str) -> Text { unicode.nfc(words.visible_part(name)) }
 
 // Lessons count from 1.
 pub fn Grammar.lesson_number(self, name: Str) -> Size? {

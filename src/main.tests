@@ -197,7 +197,7 @@ test "an exercise is refused in little memory, however many answers the earlier 
   possible = "exercise \"Here.\" means here(who={samples.birds_and("fish")})"
   (before, lesson) =
     each((Text(""), "two"), (possible, "two"), ("{possible} lesson three", "three"))
-  meaning = notation.parse_meaning("see(who={samples.birds_and("fish")})")
+  meaning = samples.parse_meaning("see(who={samples.birds_and("fish")})")
   grammar = grammar_file.parse(samples.lists_text + "{before} exercise \"See.\" means {meaning}")
   mistake: Mistake? = tasks.isolated(limits: costs.small, () => {
     _ = all_worksheets(grammar) catch e { return e }
@@ -321,5 +321,40 @@ test "make refuses a listed name that the grammar doesn't have" with scenarios {
     expect run_command("make two 'sleep(tense=past, who=?x:bird|{name}(number=one))'") == refusal(
       "the meaning: ?x lists {name}, which isn't a feature's value, or a word's or rule's concept"
     )
+  })
+}
+
+test "an exercise with no filling only stops a command that would ask it" with scenarios {
+  with_tool(() => {
+    write_file(
+      "g",
+      samples.two_lessons(
+        `exercise "The two children {v}." means ?v(tense=?t, who=child(number=two))`,
+        `exercise "The two children {v}." means ?v(tense=?t, who=child(number=two))`,
+      ),
+    )
+    expect run_command(each("check g", "practice g", "practice g --lesson one")) == refusal(
+      "the grammar, line 12: the lessons up to one have no sentence for ?v(tense=?t, who=child(number=two))"
+    )
+    expect run_command("practice g --lesson two").exit_code == 0
+    expect run_command("read g zu lūmo sel fim").exit_code == 0
+  })
+}
+
+test "a stray brace or an unknown listed name stops every command" with scenarios {
+  with_tool(() => {
+    (statement, message) = each(
+      (
+        `exercise "The {who} slept." means sleep(tense=past, who=?x(number=one))`,
+        `a brace in the prompt has to enclose one of its blanks: {x}`,
+      ),
+      (
+        `exercise "Say it." means sleep(tense=?t, who=?x:bird(number=one, owner=?x:bird|chlid))`,
+        "?x lists chlid, which isn't a feature's value, or a word's or rule's concept",
+      ),
+    )
+    write_file("g", samples.two_lessons(statement))
+    expect run_command(each("check g", "practice g --lesson two", "read g zu", "make g bird"))
+      == refusal("the grammar, line 12: {message}")
   })
 }

@@ -2,7 +2,6 @@
 // command line.
 import scan { Scanner }
 import unicode
-import ./meanings { Meaning }
 import ./patterns { Core, Pattern }
 import ./templates { NameList, Template }
 import ./words
@@ -34,6 +33,9 @@ pub fn read_name(edit input: Scanner, what: Str) -> Text {
   if name.is_empty() { fail input.error("expected {what}") }
   unicode.nfc(name)
 }
+
+// A name in quotes or in an option has to be evened out as those that are read here were.
+pub fn name_key(name: Str) -> Text { unicode.nfc(words.visible_part(name)) }
 
 // Returns the name with its question mark, or none if no variable comes next.
 pub fn read_variable(edit input: Scanner) -> Text? {
@@ -102,23 +104,4 @@ pub fn parse_template(text: Str) -> Template {
   template = read_template(edit input)
   input.expect_end()
   template
-}
-
-pub fn read_meaning(edit input: Scanner) -> Meaning {
-  _ = input.skip_to_token()
-  start = input.offset()
-  pattern = read_pattern(edit input)
-  if pattern.variables().first() is some(name) {
-    fail input.error_at(start, "only a word or a rule can have a variable, such as {name}")
-  }
-
-  pattern.fill(Map()) else panic("a pattern that was read has no role twice")
-}
-
-pub fn parse_meaning(text: Str) -> Meaning {
-  plain = with_plain_spaces(text)
-  var input = scan.new(plain)
-  meaning = read_meaning(edit input)
-  input.expect_end()
-  meaning
 }

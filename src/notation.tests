@@ -1,7 +1,7 @@
-import ./samples
+import ./samples { parse_meaning }
 
 fn complaint(text: Str) -> Text {
-  _ = parse_meaning(text) catch e { return e.message }
+  _ = parse_template(text) catch e { return e.message }
   "none"
 }
 
@@ -40,7 +40,7 @@ test "a badly written meaning is refused" {
   expect complaint("see()") == "expected a role's name"
   expect complaint("see(who=me") == "expected a comma or a closing bracket"
   expect complaint("see(who=me, who=you)") == "the role who is given twice"
-  expect complaint("see(who=?who)") == "only a word or a rule can have a variable, such as ?who"
+  expect complaint("see(who=?who:)") == "expected a name for the blank"
   expect complaint("a(b=".repeat(5000)) == "the meaning is nested too deeply"
   expect parse_meaning("see you") fails _
 }

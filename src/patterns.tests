@@ -1,5 +1,6 @@
 import scan
-import ./notation { parse_meaning }
+import ./notation
+import ./samples { parse_meaning }
 
 fn pattern(text: Str) -> Pattern {
   var input = scan.new(text)

@@ -16,9 +16,7 @@ pub table Outcome | label: Str {
 
 pub data Feedback { outcome: Outcome, lines: List<Text> }
 
-pub fn ask(question: Question) -> List<Text> {
-  [question.exercise.prompt, "Meaning: {question.exercise.meaning}"]
-}
+pub fn ask(question: Question) -> List<Text> { [question.prompt, "Meaning: {question.meaning}"] }
 
 fn outcome_of(verdict: Verdict, asked: Meaning) -> Outcome {
   // Any one of a reply's readings can answer the exercise, and nothing else can.
@@ -40,7 +38,7 @@ fn outcome_of(verdict: Verdict, asked: Meaning) -> Outcome {
 pub fn respond(grammar: Grammar, question: Question, reply: Str) -> Feedback {
   // A learner who says what was asked always gets the credit, and nobody else does.
   claim (result.outcome == :as_asked)
-    == (not reply.is_blank() and readings.of_text(grammar, reply).has(question.exercise.meaning))
+    == (not reply.is_blank() and readings.of_text(grammar, reply).has(question.meaning))
 
   // The response begins with all that `read` would show, so it has a line for each reading.
   spec description = replies.describe(replies.interpret(grammar, reply), reply)
@@ -55,7 +53,7 @@ pub fn respond(grammar: Grammar, question: Question, reply: Str) -> Feedback {
   answers = answer_lines(question)
   if reply.is_blank() { return Feedback { outcome: :skipped, lines: answers } }
 
-  asked = question.exercise.meaning
+  asked = question.meaning
   verdict = replies.interpret(grammar, reply)
   outcome = outcome_of(verdict, asked)
   var lines = replies.describe(verdict, reply)

@@ -1,6 +1,5 @@
 import random
 import ./grammar_file
-import ./notation
 import ./samples
 import ./sentences
 
@@ -104,7 +103,7 @@ test "a word calls for the values of both of its entries" {
 
 test "a word's later entry stays out of the earlier lesson's sentences" {
   grammar = grammar_file.parse(two_lessons)
-  meaning = notation.parse_meaning("sleep(tense=present, when=now)")
+  meaning = samples.parse_meaning("sleep(tense=present, when=now)")
   expect sentences.for_meaning(grammar, meaning, 1).is_empty()
   expect sentences.for_meaning(grammar, meaning, 2) == ["bo lūmo sōs"]
 }

@@ -1,7 +1,13 @@
-// Grammars that several modules' tests use.
+// Grammars and meanings that several modules' tests use.
 import unicode
 import ./grammar_file
 import ./grammars { Grammar }
+import ./meanings { Meaning }
+import ./notation
+
+pub fn parse_meaning(text: Str) -> Meaning {
+  notation.parse_template(text).complete_meaning() else panic("it has no blanks")
+}
 
 pub const demo_text: Str = embed "../demo.grammar"
 

@@ -1,8 +1,7 @@
 import printf
 import ./grammar_file
-import ./notation { parse_meaning }
 import ./replies
-import ./samples
+import ./samples { parse_meaning }
 
 fn make_demo(meaning: Str) -> List<Text> {
   demo = samples.demo()

@@ -1,11 +1,15 @@
-// A lesson's exercises, with the sentences that answer them.
+// A lesson's questions, with the sentences that answer them.
 import ./derivations { is_taught_sentence }
+import ./fillings { Fillings }
 import ./grammars { Exercise, Grammar, Lesson, Mistake }
-import ./plans
+import ./meanings { Meaning }
 import ./readings
 import ./sentences
+import ./templates { Filling }
 
-pub data Question { exercise: Exercise, answers: List<Text> } where not answers.is_empty()
+pub data Question { prompt: Text, meaning: Meaning, answers: List<Text> }
+  where not answers.is_empty()
+
 pub data Worksheet { lesson: Text, questions: List<Question> }
 
 // Answers can be costly, so none is made if any of the lessons' exercises has to be refused.
@@ -13,9 +17,7 @@ pub fn for_lessons(grammar: Grammar, numbers: [Size]) -> List<Worksheet> {
   for number in numbers {
     lesson = grammar.lessons[number - 1]
     for exercise in lesson.exercises {
-      if not plans.has_sentence(grammar, exercise.meaning, number) {
-        fail no_answer(lesson, exercise)
-      }
+      if not fillings.exist(grammar, exercise.template, number) { fail no_answer(lesson, exercise) }
     }
   }
 
@@ -25,27 +27,27 @@ pub fn for_lessons(grammar: Grammar, numbers: [Size]) -> List<Worksheet> {
 }
 
 fn no_answer(lesson: Lesson, exercise: Exercise) -> Mistake {
-  message = "the lessons up to {lesson.name} have no sentence for {exercise.meaning}"
+  message = "the lessons up to {lesson.name} have no sentence for {exercise.template}"
   Mistake { line: exercise.line, message }
 }
 
 // Fails if an exercise can't be answered from this lesson and the ones before it.
 pub fn for_lesson(grammar: Grammar, number: Size) -> Worksheet {
-  // The questions are that lesson's exercises, in order.
+  // The questions are the fillings of that lesson's exercises, in order.
   claim if succeeds {
-    result.questions.map(question => copy question.exercise)
-      == grammar.lessons[number - 1].exercises
+    result.questions.map(question => (copy question.prompt, copy question.meaning))
+      == grammar.lessons[number - 1].exercises.flat_map(
+        exercise => asked_by(grammar, exercise, number)
+      )
   }
 
-  // Each answer reads back as its exercise's meaning, and uses nothing from a later lesson.
+  // Each answer reads back as its question's meaning, and uses nothing from a later lesson.
   claim if succeeds {
     every question in result.questions {
       every answer in question.answers {
-        is_taught_sentence(grammar, number, question.exercise.meaning, answer)
-          and readings.passes_check(grammar, answer, question.exercise.meaning)
-          and if readings.of_text(grammar, answer) returns all {
-            all.has(question.exercise.meaning)
-          }
+        is_taught_sentence(grammar, number, question.meaning, answer)
+          and readings.passes_check(grammar, answer, question.meaning)
+          and if readings.of_text(grammar, answer) returns all { all.has(question.meaning) }
       }
     }
   }
@@ -53,23 +55,41 @@ pub fn for_lesson(grammar: Grammar, number: Size) -> Worksheet {
   lesson = grammar.lessons[number - 1]
   var questions = List<Question>()
   for exercise in lesson.exercises {
-    answers = sentences.for_meaning(grammar, exercise.meaning, number)
-    if answers.is_empty() { fail no_answer(lesson, exercise) }
-    questions.push(Question { exercise, answers })
+    asked = asked_by(grammar, exercise, number)
+    if asked.is_empty() { fail no_answer(lesson, exercise) }
+    for (prompt, meaning) in take asked {
+      answers = sentences.for_meaning(grammar, meaning, number)
+      if answers.is_empty() { fail no_answer(lesson, exercise) }
+      questions.push(Question { prompt, meaning, answers })
+    }
   }
 
   Worksheet { lesson: lesson.name, questions }
+}
+
+// The prompt and the meaning of each of an exercise's questions.
+fn asked_by(grammar: Grammar, exercise: Exercise, number: Size) -> List<(Text, Meaning)> {
+  template = exercise.template
+  found: List<Filling> = if template.blanks.is_empty() {
+    [Map()]
+  } else {
+    Fillings(grammar, template, number).all()
+  }
+
+  found.map(
+    filling => (exercise.prompt.filled(filling), templates.filled(template.pattern, filling))
+  )
 }
 
 // Lists the answers for a teacher, along with anything else that a learner could take them to mean.
 pub fn Worksheet.answer_key(self, grammar: Grammar) -> List<Text> {
   var lines: List<Text> = ["Lesson {@lesson}"]
   for question in @questions {
-    lines.push("  {question.exercise.prompt}")
+    lines.push("  {question.prompt}")
     for answer in question.answers {
       lines.push("    {answer}")
       for reading in readings.of_text(grammar, answer) {
-        if reading != question.exercise.meaning { lines.push("      also reads as {reading}") }
+        if reading != question.meaning { lines.push("      also reads as {reading}") }
       }
     }
   }

@@ -33,3 +33,12 @@ test "every lesson of the demonstration has exercises that it can answer" {
   demo = samples.demo()
   for number in 1..=demo.lessons.size { expect for_lesson(demo, number).questions.size == 2 }
 }
+
+test "an exercise has a question for each filling that its own lessons can say" {
+  exercise = `exercise "{x}, {n}" means sleep(tense=past, who=?x:child|fish(number=?n:one|two))`
+  grammar = grammar_file.parse(samples.two_lessons(exercise, exercise))
+  expect for_lesson(grammar, 1).answer_key(grammar)
+    == ["Lesson one", "  child, one", "    zu lūmo sel fim"]
+  expect for_lesson(grammar, 2).questions.map(question => copy question.prompt)
+    == ["child, one", "child, two", "fish, one", "fish, two"]
+}

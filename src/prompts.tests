@@ -1,0 +1,21 @@
+import ./notation { parse_template }
+
+fn asked(text: Str, template: Str) -> Text {
+  Prompt(text, parse_template(template)).filled(Map.of_pairs([("?v", "see"), ("?ā", "bird")]))
+}
+
+test "a blank in braces becomes its name, however often it's there" {
+  expect asked(`{ā}{v}: the {ā}.`, "?v(who=?ā(number=one))") == "birdsee: the bird."
+  expect asked("Say it.", "?v") == "Say it."
+}
+
+test "a name in braces is evened out as the blank's own was, but keeps its long mark" {
+  expect asked("\{\u{ad}a\u{304}}", "?ā") == "bird"
+  expect asked(`{a}`, "?ā") fails StrayBrace {}
+}
+
+test "a brace has to enclose a blank, unless there are none" {
+  text = each(`{who}`, `{}`, `{v`, `v}`, `{v}}`, `{{v}}`, `}v{`, `{?v}`, `{ v }`, `{V}`, `{v}{`)
+  expect asked(text, "?v(who=me)") fails StrayBrace {}
+  expect asked(text, "see(who=me)") == text
+}
