@@ -2,6 +2,7 @@
 import scan { Scanner }
 import unicode
 import ./features { Choice, common_values }
+import ./glosses { Gloss, Glossary }
 import ./grammars { Exercise, Grammar, Lesson, Mistake }
 import ./notation { read_name, read_pattern, read_template, read_variable }
 import ./patterns { Pattern }
@@ -17,6 +18,7 @@ type Reader {
   values_by_feature: Map<Text, List<Text>> = Map(),
   rules: List<Rule> = [],
   lessons: List<Lesson> = [],
+  glossary: Glossary = Glossary(),
   with_lists: List<(Int, Template)> = [],  // by line, to be checked once all the names are known
 }
 
@@ -69,7 +71,7 @@ pub fn parse(file: Str) -> Grammar fails Mistake {
 
   soundness.check(reader.rules)
   features = reader.values_by_feature.map((feature, values) => Choice { feature, values })
-  grammar = Grammar(features, reader.rules, reader.lessons)
+  grammar = Grammar(features, reader.rules, reader.lessons, reader.glossary)
   check_lists(grammar, reader.with_lists)
   grammar
 }
@@ -91,7 +93,8 @@ fn Reader.read_statement(edit self) {
     "word" => @read_word(line)
     "rule" => @read_rule(line)
     "exercise" => @read_exercise(start, line)
-    else => fail @input.error_at(start, "expected feature, lesson, word, rule or exercise")
+    "gloss" => @read_gloss(line)
+    else => fail @input.error_at(start, "expected feature, lesson, word, rule, exercise or gloss")
   }
 }
 
@@ -135,6 +138,13 @@ fn Reader.read_exercise(edit self, start: Size, line: Int) {
   }
 
   @lessons[@lessons.size - 1].exercises.push(Exercise { line, prompt, template })
+}
+
+// gloss "two birds" means bird(number=two)
+fn Reader.read_gloss(edit self, line: Int) {
+  text = @read_quoted()
+  template = @read_means(line)
+  @glossary.add(Gloss { text, template })
 }
 
 fn Reader.read_means(edit self, line: Int) -> Template {

@@ -73,7 +73,7 @@ fn expect_no_effect(change: fn(Str) -> Text) {
   grammar = parse(text)
   expect grammar.rules == plain.rules and grammar.lessons == plain.lessons
   expect grammar.rules[0].items is [:spelling(word)] and word.text == spelling
-  expect grammar.lessons[0].exercises[0].prompt.filled(Map()) == prompt
+  expect grammar.lessons[0].exercises[0].prompt.filled(Map(), grammar.glossary) == prompt
   expect parse(text + change("\n word a")) fails Mistake {
     line: 5,
     message: `expected some words in straight "quotes"`,
@@ -96,17 +96,18 @@ test "outside quotes, every invisible character is ignored, wherever it is" {
 }
 
 test "an invisible character doesn't join two line breaks into one" {
-  expect complaint("\r\u{200b}\nwrod") == "5: expected feature, lesson, word, rule or exercise"
+  expect complaint("\r\u{200b}\nwrod")
+    == "5: expected feature, lesson, word, rule, exercise or gloss"
 }
 
 test "a mistake in the notation is reported with its line" {
   (text, expected) = each(
-    (`wrod "a" A`, "3: expected feature, lesson, word, rule or exercise"),
+    (`wrod "a" A`, "3: expected feature, lesson, word, rule, exercise or gloss"),
     ("feature tense: now", "3: the feature tense is declared twice"),
     ("lesson a lesson a", "3: there's already a lesson called a"),
     (`exercise "Hi" means hi`, "3: an exercise has to be in a lesson"),
     (`lesson a exercise "Hi" hi`, "3: expected means"),
-    ("rule A = ?x:B means ?x:b", "3: expected feature, lesson, word, rule or exercise"),
+    ("rule A = ?x:B means ?x:b", "3: expected feature, lesson, word, rule, exercise or gloss"),
     ("feature size: big, big", "3: the value big is given twice"),
     ("word a A", `3: expected some words in straight "quotes"`),
     ("word \"a A\nword \"b\" B", "3: expected a closing quote"),

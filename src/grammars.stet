@@ -1,5 +1,6 @@
 // The teachers' words and rules.
 import ./features { Features }
+import ./glosses { Glossary }
 import ./notation { name_key }
 import ./prompts { Prompt }
 import ./rules { Rule }
@@ -21,6 +22,7 @@ pub type Grammar {
   pub readonly features: Features,  // each with all of its values, as they were declared
   pub readonly rules: List<Rule>,
   pub readonly lessons: List<Lesson>,
+  pub readonly glossary: Glossary,
   vocabulary: Set<Text> = Set(),  // the key of every word
   by_first_word: Map<Text, List<Size>> = Map(),
   by_first_category: Map<Text, List<Size>> = Map(),
@@ -35,8 +37,9 @@ pub fn Grammar.new(
   take features: Features,
   take rules: List<Rule>,
   take lessons: List<Lesson>,
+  take glossary: Glossary,
 ) -> Grammar {
-  var grammar = Grammar { features, rules, lessons }
+  var grammar = Grammar { features, rules, lessons, glossary }
   for index, rule in grammar.rules {
     for item in rule.items {
       if item is :spelling(spelling) { grammar.vocabulary.extend(spelling.keys) }

@@ -352,9 +352,42 @@ test "a stray brace or an unknown listed name stops every command" with scenario
         `exercise "Say it." means sleep(tense=?t, who=?x:bird(number=one, owner=?x:bird|chlid))`,
         "?x lists chlid, which isn't a feature's value, or a word's or rule's concept",
       ),
+      (
+        `gloss "children" means child(number=?n:two|mnay)`,
+        "?n lists mnay, which isn't a feature's value, or a word's or rule's concept",
+      ),
     )
     write_file("g", samples.two_lessons(statement))
     expect run_command(each("check g", "practice g --lesson two", "read g zu", "make g bird"))
       == refusal("the grammar, line 12: {message}")
+  })
+}
+
+test "check lists each question under its glossed prompt" with scenarios {
+  with_tool(() => {
+    second = """
+      exercise "The \{x} \{v}." means ?v(tense=present, who=?x:child(number=?n))
+      gloss "are sleeping" means sleep(tense=present)
+      gloss "is sleeping" means sleep(tense=present, who=?any(number=one))
+      gloss "two children" means child(number=two)
+      gloss "children" means child(number=?n:two|many)
+      gloss "bird's child" means child(number=one, owner=bird)
+      """
+    expected = """
+      Lesson one
+      Lesson two
+        The children are sleeping.
+          vel lūmo sōl fīm
+            also reads as sleep(tense=present, who=child(number=two))
+        The child is sleeping.
+          vel lūmo sel fim
+        The two children are sleeping.
+          vel lūmo sōl fīm
+            also reads as sleep(tense=present, who=child(number=many))
+      The grammar passed its checks.
+
+      """
+    write_file("g", samples.two_lessons("", second))
+    expect run_command("check g") == CommandResult { stdout: expected }
   })
 }

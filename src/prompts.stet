@@ -1,5 +1,6 @@
 // How an exercise asks for a meaning, in the teachers' own words.
 import scan
+import ./glosses { Glossary }
 import ./notation
 import ./patterns { Pattern }
 import ./templates { Filling, Template }
@@ -36,12 +37,12 @@ fn first_place(pattern: Pattern, blank: Str) -> Pattern? {
   none
 }
 
-pub fn Prompt.filled(self, filling: Filling) -> Text {
+pub fn Prompt.filled(self, filling: Filling, glossary: Glossary) -> Text {
   var prompt = ""
   for piece in @pieces {
     match piece {
       :text(text) => prompt.add(text)
-      :blank(place) => prompt.add(templates.filled(place, filling).concept)
+      :blank(place) => prompt.add(glossary.text_for(templates.filled(place, filling)))
     }
   }
 

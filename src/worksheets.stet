@@ -77,7 +77,10 @@ fn asked_by(grammar: Grammar, exercise: Exercise, number: Size) -> List<(Text, M
   }
 
   found.map(
-    filling => (exercise.prompt.filled(filling), templates.filled(template.pattern, filling))
+    filling => (
+      exercise.prompt.filled(filling, grammar.glossary),
+      templates.filled(template.pattern, filling),
+    )
   )
 }
 
