@@ -19,6 +19,7 @@ type Command =
   | read(grammar: cli.File, reply: Reply)  // show what a reply means, or what clashed
   | check(grammar: cli.File)  // look for mistakes in a grammar, and list its exercises' answers
   | practice(grammar: cli.File, Practice)  // ask the exercises, and respond to each reply
+  | worksheet(grammar: cli.File, Practice)  // print the exercises, and then their answers
 
 Command is cli.Cli
 
@@ -159,8 +160,8 @@ fn check(grammar: Grammar) -> u8 {
   0
 }
 
-fn run_practice(grammar: Grammar, lesson: Text?) -> u8 {
-  sheets = match lesson {
+fn sheets_to_ask(grammar: Grammar, options: Practice) -> List<Worksheet> {
+  sheets = match options.lesson {
     some(name) => worksheets.for_lessons(grammar, [lesson_number(grammar, name)])
     none => all_worksheets(grammar)
   }
@@ -169,6 +170,16 @@ fn run_practice(grammar: Grammar, lesson: Text?) -> u8 {
     fail Failure { message: "there are no exercises to ask" }
   }
 
+  sheets
+}
+
+fn print_worksheet(grammar: Grammar, options: Practice) -> u8 {
+  show(worksheets.printed(sheets_to_ask(grammar, options)))
+  0
+}
+
+fn run_practice(grammar: Grammar, options: Practice) -> u8 {
+  sheets = sheets_to_ask(grammar, options)
   show(["Type a sentence for each exercise. An empty line skips it, and Ctrl-D stops."])
   outcomes = ask_questions(grammar, sheets)
   show(["", practice.summary(outcomes)])
@@ -208,7 +219,8 @@ fn run(command: Command) -> u8 {
   match command {
     :make(file, meaning, options) => make(load(file), meaning, options.lesson)
     :read(file, reply) => read_reply(load(file), reply.join(" "))
-    :practice(file, options) => run_practice(load(file), options.lesson)
+    :practice(file, options) => run_practice(load(file), options)
+    :worksheet(file, options) => print_worksheet(load(file), options)
     :check(file) => check(load(file))
   }
 }

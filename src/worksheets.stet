@@ -99,3 +99,18 @@ pub fn Worksheet.answer_key(self, grammar: Grammar) -> List<Text> {
 
   lines
 }
+
+// Puts the lessons on one sheet, with the questions numbered throughout and the answers at the end.
+pub fn printed(sheets: [Worksheet]) -> List<Text> {
+  var lines = List<Text>(), answers = List<Text>()
+  for sheet in sheets {
+    if not sheet.questions.is_empty() { lines.push("Lesson {sheet.lesson}") }
+    for question in sheet.questions {
+      number = answers.size + 1
+      lines.push("{number}. {question.prompt}")
+      answers.push("{number}. {question.answers.join(" / ")}")
+    }
+  }
+
+  lines + ["", "Answers"] + answers
+}
