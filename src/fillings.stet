@@ -7,7 +7,7 @@ import ./plans
 import ./templates { Filling, Template }
 
 pub type Fillings {
-  template: read Template,
+  pub readonly template: read Template,
   network: Network,
   top: Size,
   repeated: Map<Text, List<List<Text>>>,  // each repeated blank's names, in groups that are alike
@@ -33,6 +33,11 @@ pub fn exist(grammar: Grammar, template: Template, last_lesson: Size) -> Bool {
 
 pub fn Fillings.is_empty(self) -> Bool { not @can_finish(Map()) }
 
+// Has every name that the blank takes in some filling, and perhaps others.
+pub fn Fillings.candidates_for(self, blank: Text) -> List<Text> {
+  @network.names_for(@top, Map(), blank)
+}
+
 // Returns each filling once, in the order that readings are listed.
 pub fn Fillings.all(self) -> List<Filling> {
   var found = List<Filling>()
@@ -48,14 +53,14 @@ fn Fillings.collect(self, filling: Filling, edit found: List<Filling>) {
   }
 }
 
-fn with_name(take filling: Filling, blank: Text, name: Text) -> Filling {
+pub fn with_name(take filling: Filling, blank: Text, name: Text) -> Filling {
   filling[blank] = name
   filling
 }
 
 // Whether some whole filling has these names. The network can only tell once the repeated blanks
 // have names, so this searches for theirs.
-fn Fillings.can_finish(self, filling: Filling) -> Bool {
+pub fn Fillings.can_finish(self, filling: Filling) -> Bool {
   if not @network.allows(@top, filling) { return false }
   var choices = List<(Text, List<Text>)>()
   for blank, groups in @repeated {

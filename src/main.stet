@@ -1,8 +1,10 @@
 // The bothways command. This is the only module that reads files or prints.
+import big { Nat }
 import cli
 import io
 import printf
 import system
+import ./draws { Draw }
 import ./fillings { Fillings }
 import ./grammar_file
 import ./grammars { Grammar, Mistake }
@@ -17,7 +19,7 @@ import ./worksheets { Question, Worksheet }
 type Command =
   | make(grammar: cli.File, meaning: Text, Make)  // print every sentence that has a meaning
   | read(grammar: cli.File, reply: Reply)  // show what a reply means, or what clashed
-  | check(grammar: cli.File)  // look for mistakes in a grammar, and list its exercises' answers
+  | check(grammar: cli.File, Check)  // look for mistakes in a grammar, and list its answers
   | practice(grammar: cli.File, Practice)  // ask the exercises, and respond to each reply
   | worksheet(grammar: cli.File, Practice)  // print the exercises, and then their answers
 
@@ -30,10 +32,27 @@ data Make {
 Make is cli.Cli { lesson as "--lesson NAME" }
 
 data Practice {
-  lesson: Text?,  // ask only this lesson's exercises
+  lesson: Text?,             // ask only this lesson's exercises
+  count: Count?,             // keep only this many of each exercise's questions
+  seed: Nat = default_seed,  // decides which are kept
 }
 
-Practice is cli.Cli { lesson as "--lesson NAME" }
+Practice is cli.Cli {
+  lesson as "--lesson NAME", count as "--count N", seed as "--seed S"
+}
+
+data Check {
+  count: Count?,             // keep only this many of each exercise's questions
+  seed: Nat = default_seed,  // decides which are kept
+}
+
+Check is cli.Cli { count as "--count N", seed as "--seed S" }
+
+type Count = Nat where not it.is_zero(), "must be at least 1"
+
+const default_seed = Nat.from_u64(1)
+
+fn draw_of(count: Count?, seed: Nat) -> Draw? { Draw { count: try count, seed } }
 
 type Reply = List<Text> where it.size > 0
 
@@ -150,20 +169,22 @@ fn read_reply(grammar: Grammar, reply: Str) -> u8 {
   if verdict is :understood(_) { 0 } else { 1 }
 }
 
-fn all_worksheets(grammar: Grammar) -> List<Worksheet> {
-  worksheets.for_lessons(grammar, List.filled_by(grammar.lessons.size, index => index + 1))
+fn all_worksheets(grammar: Grammar, draw: Draw?) -> List<Worksheet> {
+  worksheets.for_lessons(grammar, List.filled_by(grammar.lessons.size, index => index + 1), draw)
 }
 
-fn check(grammar: Grammar) -> u8 {
-  for sheet in all_worksheets(grammar) { show(sheet.answer_key(grammar)) }
+fn check(grammar: Grammar, options: Check) -> u8 {
+  draw = draw_of(options.count, options.seed)
+  for sheet in all_worksheets(grammar, draw) { show(sheet.answer_key(grammar)) }
   show(["The grammar passed its checks."])
   0
 }
 
 fn sheets_to_ask(grammar: Grammar, options: Practice) -> List<Worksheet> {
+  draw = draw_of(options.count, options.seed)
   sheets = match options.lesson {
-    some(name) => worksheets.for_lessons(grammar, [lesson_number(grammar, name)])
-    none => all_worksheets(grammar)
+    some(name) => worksheets.for_lessons(grammar, [lesson_number(grammar, name)], draw)
+    none => all_worksheets(grammar, draw)
   }
 
   if sheets.all(sheet => sheet.questions.is_empty()) {
@@ -221,7 +242,7 @@ fn run(command: Command) -> u8 {
     :read(file, reply) => read_reply(load(file), reply.join(" "))
     :practice(file, options) => run_practice(load(file), options)
     :worksheet(file, options) => print_worksheet(load(file), options)
-    :check(file) => check(load(file))
+    :check(file, options) => check(load(file), options)
   }
 }
 

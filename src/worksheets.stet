@@ -1,5 +1,6 @@
 // A lesson's questions, with the sentences that answer them.
 import ./derivations { is_taught_sentence }
+import ./draws { Draw }
 import ./fillings { Fillings }
 import ./grammars { Exercise, Grammar, Lesson, Mistake }
 import ./meanings { Meaning }
@@ -13,7 +14,7 @@ pub data Question { prompt: Text, meaning: Meaning, answers: List<Text> }
 pub data Worksheet { lesson: Text, questions: List<Question> }
 
 // Answers can be costly, so none is made if any of the lessons' exercises has to be refused.
-pub fn for_lessons(grammar: Grammar, numbers: [Size]) -> List<Worksheet> {
+pub fn for_lessons(grammar: Grammar, numbers: [Size], draw: Draw?) -> List<Worksheet> {
   for number in numbers {
     lesson = grammar.lessons[number - 1]
     for exercise in lesson.exercises {
@@ -22,7 +23,7 @@ pub fn for_lessons(grammar: Grammar, numbers: [Size]) -> List<Worksheet> {
   }
 
   var sheets = List<Worksheet>()
-  for number in numbers { sheets.push(for_lesson(grammar, number)) }
+  for number in numbers { sheets.push(for_lesson(grammar, number, draw)) }
   sheets
 }
 
@@ -32,13 +33,12 @@ fn no_answer(lesson: Lesson, exercise: Exercise) -> Mistake {
 }
 
 // Fails if an exercise can't be answered from this lesson and the ones before it.
-pub fn for_lesson(grammar: Grammar, number: Size) -> Worksheet {
-  // The questions are the fillings of that lesson's exercises, in order.
+pub fn for_lesson(grammar: Grammar, number: Size, draw: Draw? = none) -> Worksheet {
+  // The questions are those of that lesson's exercises, in order.
   claim if succeeds {
     result.questions.map(question => (copy question.prompt, copy question.meaning))
-      == grammar.lessons[number - 1].exercises.flat_map(
-        exercise => asked_by(grammar, exercise, number)
-      )
+      == range_list(0, grammar.lessons[number - 1].exercises.size)
+        .flat_map(position => asked_by(grammar, number, position, draw))
   }
 
   // Each answer reads back as its question's meaning, and uses nothing from a later lesson.
@@ -54,8 +54,8 @@ pub fn for_lesson(grammar: Grammar, number: Size) -> Worksheet {
 
   lesson = grammar.lessons[number - 1]
   var questions = List<Question>()
-  for exercise in lesson.exercises {
-    asked = asked_by(grammar, exercise, number)
+  for position, exercise in lesson.exercises {
+    asked = asked_by(grammar, number, position, draw)
     if asked.is_empty() { fail no_answer(lesson, exercise) }
     for (prompt, meaning) in take asked {
       answers = sentences.for_meaning(grammar, meaning, number)
@@ -68,12 +68,14 @@ pub fn for_lesson(grammar: Grammar, number: Size) -> Worksheet {
 }
 
 // The prompt and the meaning of each of an exercise's questions.
-fn asked_by(grammar: Grammar, exercise: Exercise, number: Size) -> List<(Text, Meaning)> {
+fn asked_by(grammar: Grammar, number: Size, position: Size, draw: Draw?) -> List<(Text, Meaning)> {
+  exercise = grammar.lessons[number - 1].exercises[position]
   template = exercise.template
   found: List<Filling> = if template.blanks.is_empty() {
     [Map()]
   } else {
-    Fillings(grammar, template, number).all()
+    sayable = Fillings(grammar, template, number)
+    if draw is some(few) { few.from(sayable, number, position) } else { sayable.all() }
   }
 
   found.map(
