@@ -66,6 +66,18 @@ exercise "I saw the fish."
 exercise "The child will follow you two."
   means follow(tense=future, who=child(number=one), what=you(number=two))
 
+# ?v, ?t, ?x and ?n are blanks, so this one exercise gives 16 questions. Try it with --count 3.
+exercise "I {v} the {x}."
+  means ?v(tense=?t:past|future, who=me(number=one), what=?x:bird|child(number=?n:one|two))
+
+# {v} and {x} become the gloss that fits best, or else the bare name, such as bird.
+gloss "saw"          means see(tense=past)
+gloss "will see"     means see(tense=future)
+gloss "followed"     means follow(tense=past)
+gloss "will follow"  means follow(tense=future)
+gloss "two birds"    means bird(number=two)
+gloss "two children" means child(number=two)
+
 lesson describing
 
 word "dōl" Quality means big

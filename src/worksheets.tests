@@ -31,7 +31,8 @@ test "an exercise that needs a later lesson is a mistake" {
 
 test "every lesson of the demonstration has exercises that it can answer" {
   demo = samples.demo()
-  for number in 1..=demo.lessons.size { expect for_lesson(demo, number).questions.size == 2 }
+  expect List.filled_by(demo.lessons.size, index => for_lesson(demo, index + 1).questions.size)
+    == [2, 2, 18, 2]
 }
 
 test "an exercise has a question for each filling that its own lessons can say" {

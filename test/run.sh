@@ -91,3 +91,27 @@ refusal="bothways: the grammar, line 13: the lessons up to two have no sentence 
 expect_refusal 2 "$refusal" check lists.grammar
 expect_refusal 2 "$refusal" practice lists.grammar
 expect_refusal 2 "$refusal" practice lists.grammar --lesson two
+
+# Blanks can be as deep as any other part of a meaning.
+meaning="here(who=$(repeat 'and(first=' 998)?x:fish$(repeat ', second=?x)' 998))"
+"$PROGRAM" make lists.grammar "$meaning" > out
+expect_line "  zu fo$(repeat ' sa fo' 998)"
+
+# With 200 more nouns and 50 more verbs, "someone sees something" has over 54 million fillings.
+cp demo.grammar blanks.grammar
+awk 'BEGIN {
+  print "lesson many"
+  for (i = 0; i < 200; i++) print "word \"bō" i "\" Noun means n" i
+  for (i = 0; i < 50; i++) print "word \"fē" i "\" Verb[object=yes] means v" i
+}' >> blanks.grammar
+cat >> blanks.grammar <<'GRAMMAR'
+exercise "{x} {v} {y}" means ?v(tense=?t, who=?x(number=?n), what=?y(number=?m))
+GRAMMAR
+timeout 5 "$PROGRAM" worksheet blanks.grammar --lesson many --count 10 > out
+[ "$(wc -l < out)" -eq 23 ]
+meaning='?v(tense=?t, what=?y(number=?m), who=?x(listener=?n))'
+expect_refusal 1 "The grammar has no sentence for $meaning." make blanks.grammar "$meaning"
+
+# A blank can be each noun of the whole dictionary in turn.
+"$PROGRAM" make large.grammar 'sing(tense=past, who=?x(number=one))' > out
+[ "$(wc -l < out)" -eq 200010 ]
