@@ -12,7 +12,7 @@ import ./notation
 import ./practice { Outcome }
 import ./replies
 import ./sentences
-import ./templates { Template }
+import ./templates { Filling, Template }
 import ./worksheets { Question, Worksheet }
 
 // Makes practice sentences from meanings, and reads learners' replies, with one grammar.
@@ -128,25 +128,36 @@ fn make(grammar: Grammar, meaning_text: Str, lesson: Text?) -> u8 {
 }
 
 fn made_lines(grammar: Grammar, template: Template, last_lesson: Size) -> List<Text> {
-  // Without blanks, the lines are all of the meaning's sentences.
-  claim if template.complete_meaning() is some(asked) {
-    result == sentences.for_meaning(grammar, asked, last_lesson)
+  // The lines have all the sentences for the meaning, or for each filling, and no others.
+  claim match template.complete_meaning() {
+    some(asked) => result == sentences.for_meaning(grammar, asked, last_lesson)
+    none => result == Fillings(grammar, template, last_lesson)
+      .all()
+      .flat_map(filling => filled_lines(grammar, template, filling, last_lesson))
   }
 
-  if template.complete_meaning() is some(meaning) {
-    return sentences.for_meaning(grammar, meaning, last_lesson)
+  match template.complete_meaning() {
+    some(meaning) => sentences.for_meaning(grammar, meaning, last_lesson)
+    none => Fillings(grammar, template, last_lesson)
+      .all()
+      .flat_map(filling => filled_lines(grammar, template, filling, last_lesson))
   }
+}
 
-  var lines = List<Text>()
-  for filling in Fillings(grammar, template, last_lesson).all() {
-    meaning = templates.filled(template.pattern, filling)
-    lines.push("{meaning}")
-    for sentence in sentences.for_meaning(grammar, meaning, last_lesson) {
-      lines.push("  {sentence}")
-    }
-  }
+fn filled_lines(
+  grammar: Grammar,
+  template: Template,
+  filling: Filling,
+  last_lesson: Size,
+) -> List<Text> {
+  spec all =
+    sentences.for_meaning(grammar, templates.filled(template.pattern, filling), last_lesson)
+  claim result.size == all.size + 1
+  claim every index, sentence in all { result[index + 1] == "  {sentence}" }
 
-  lines
+  meaning = templates.filled(template.pattern, filling)
+  made = sentences.for_meaning(grammar, meaning, last_lesson)
+  ["{meaning}"] + made.map(sentence => "  {sentence}")
 }
 
 fn why_no_sentence(grammar: Grammar, template: Template, last_lesson: Size) -> Text {

@@ -32,11 +32,15 @@ fn no_answer(lesson: Lesson, exercise: Exercise) -> Mistake {
   Mistake { line: exercise.line, message }
 }
 
+spec fn without_answers(questions: [Question]) -> [(Text, Meaning)] {
+  questions.map(question => (question.prompt, question.meaning))
+}
+
 // Fails if an exercise can't be answered from this lesson and the ones before it.
 pub fn for_lesson(grammar: Grammar, number: Size, draw: Draw? = none) -> Worksheet {
   // The questions are those of that lesson's exercises, in order.
   claim if succeeds {
-    result.questions.map(question => (copy question.prompt, copy question.meaning))
+    without_answers(result.questions)
       == range_list(0, grammar.lessons[number - 1].exercises.size)
         .flat_map(position => asked_by(grammar, number, position, draw))
   }
@@ -55,9 +59,15 @@ pub fn for_lesson(grammar: Grammar, number: Size, draw: Draw? = none) -> Workshe
   lesson = grammar.lessons[number - 1]
   var questions = List<Question>()
   for position, exercise in lesson.exercises {
+    invariant without_answers(questions)
+      == range_list(0, position).flat_map(done => asked_by(grammar, number, done, draw))
+
     asked = asked_by(grammar, number, position, draw)
     if asked.is_empty() { fail no_answer(lesson, exercise) }
-    for (prompt, meaning) in take asked {
+    spec earlier = without_answers(questions)
+    for at, (prompt, meaning) in asked {
+      invariant without_answers(questions) == earlier + asked[..at]
+
       answers = sentences.for_meaning(grammar, meaning, number)
       if answers.is_empty() { fail no_answer(lesson, exercise) }
       questions.push(Question { prompt, meaning, answers })
@@ -69,6 +79,12 @@ pub fn for_lesson(grammar: Grammar, number: Size, draw: Draw? = none) -> Workshe
 
 // The prompt and the meaning of each of an exercise's questions.
 fn asked_by(grammar: Grammar, number: Size, position: Size, draw: Draw?) -> List<(Text, Meaning)> {
+  // An exercise without blanks is asked just once, whatever the draw.
+  claim if grammar.lessons[number - 1].exercises[position].template.complete_meaning()
+      is some(meaning) {
+    result.size == 1 and result[0].1 == meaning
+  }
+
   exercise = grammar.lessons[number - 1].exercises[position]
   template = exercise.template
   found: List<Filling> = if template.blanks.is_empty() {
