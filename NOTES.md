@@ -1,5 +1,11 @@
 # Notes
 
+## Open question
+Should `--mark` count a reply whose features clash as wrong? The ticket doesn't say. Such a reply is
+called "Unrecognized as it stands", so by rule 4 it isn't marked, and nor is any other unrecognized
+reply. So one right reply and nineteen unrecognized ones get 100%, and only the `Replies:` line just
+above the mark counts the nineteen.
+
 ## Rules that must always hold
 1. Every sentence that is made reads back to the meaning that it came from.
 2. A long vowel mark is never dropped, and two words that differ by one are never the same word.
@@ -17,6 +23,9 @@
 11. Every answer reads back to its question's meaning, and uses nothing from a later lesson.
 12. With the same grammar, count and seed, an exercise gives the same questions in `practice`,
     `worksheet` and `check`, with or without `--lesson`.
+13. `--mark` only adds lines at the end of practice.
+14. The number right is the number of replies that were told "That says what was asked."
+15. Each reply that's counted wrong is listed once, and no other is.
 
 ## Other rules that a user would notice
 - Lessons limit the sentences that are made, but a reply is read with the whole grammar.
@@ -49,7 +58,10 @@
 - If a rule with just one part narrowed a quoted word, its line follows the quote, as in
   `"sōl" (by the rule on line 4) is two`.
 - When a reply means something else, practice lists how its nearest reading differs.
-- Practice gives no score and saves nothing. Its summary counts unrecognized replies apart.
+- Practice gives a mark only with `--mark`, and saves nothing. Its summary counts unrecognized replies
+  apart.
+- `You wrote:` leaves out any kind of space at either end. A tab, a direction mark or another control
+  character inside the reply is shown as �, as it is everywhere else.
 - An exercise that its lessons can't answer, or can't fill in, stops `check`. It stops `practice` and
   `worksheet` before they begin, unless `--lesson` leaves it out.
 - A stray brace or an unknown listed name stops every command. The line given is the one on which
