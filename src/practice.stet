@@ -5,7 +5,7 @@ import ./readings
 import ./replies { Verdict }
 import ./worksheets { Question }
 
-// There's no score, and no outcome called wrong, since an unrecognized reply may be a good one.
+// An unrecognized reply may be a good one, so it's kept apart from one that means something else.
 pub table Outcome | label: Str {
   as_asked        | "meant what was asked"
   other_meaning   | "meant something else"
@@ -71,7 +71,7 @@ pub fn respond(grammar: Grammar, question: Question, reply: Str) -> Feedback {
   Feedback { outcome, lines: lines + answers }
 }
 
-fn answer_lines(question: Question) -> List<Text> {
+pub fn answer_lines(question: Question) -> List<Text> {
   // The claims on `respond` rely on this, or a judgment could be added here.
   claim result.size == question.answers.size
   claim every index, answer in question.answers { result[index].ends_with(answer) }
