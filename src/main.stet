@@ -8,6 +8,7 @@ import ./draws { Draw }
 import ./fillings { Fillings }
 import ./grammar_file
 import ./grammars { Grammar, Mistake }
+import ./marks { Attempt }
 import ./notation
 import ./practice { Outcome }
 import ./replies
@@ -21,7 +22,7 @@ type Command =
   | read(grammar: cli.File, reply: Reply)  // show what a reply means, or what clashed
   | check(grammar: cli.File, Check)  // look for mistakes in a grammar, and list its answers
   | practice(grammar: cli.File, Practice)  // ask the exercises, and respond to each reply
-  | worksheet(grammar: cli.File, Practice)  // print the exercises, and then their answers
+  | worksheet(grammar: cli.File, Print)  // print the exercises, and then their answers
 
 Command is cli.Cli
 
@@ -35,9 +36,20 @@ data Practice {
   lesson: Text?,             // ask only this lesson's exercises
   count: Count?,             // keep only this many of each exercise's questions
   seed: Nat = default_seed,  // decides which are kept
+  mark: Bool,                // end with a mark, and the wrong answers to go over
 }
 
 Practice is cli.Cli {
+  lesson as "--lesson NAME", count as "--count N", seed as "--seed S"
+}
+
+data Print {
+  lesson: Text?,             // ask only this lesson's exercises
+  count: Count?,             // keep only this many of each exercise's questions
+  seed: Nat = default_seed,  // decides which are kept
+}
+
+Print is cli.Cli {
   lesson as "--lesson NAME", count as "--count N", seed as "--seed S"
 }
 
@@ -191,9 +203,8 @@ fn check(grammar: Grammar, options: Check) -> u8 {
   0
 }
 
-fn sheets_to_ask(grammar: Grammar, options: Practice) -> List<Worksheet> {
-  draw = draw_of(options.count, options.seed)
-  sheets = match options.lesson {
+fn sheets_to_ask(grammar: Grammar, lesson: Text?, draw: Draw?) -> List<Worksheet> {
+  sheets = match lesson {
     some(name) => worksheets.for_lessons(grammar, [lesson_number(grammar, name)], draw)
     none => all_worksheets(grammar, draw)
   }
@@ -205,35 +216,39 @@ fn sheets_to_ask(grammar: Grammar, options: Practice) -> List<Worksheet> {
   sheets
 }
 
-fn print_worksheet(grammar: Grammar, options: Practice) -> u8 {
-  show(worksheets.printed(sheets_to_ask(grammar, options)))
+fn print_worksheet(grammar: Grammar, options: Print) -> u8 {
+  sheets = sheets_to_ask(grammar, options.lesson, draw_of(options.count, options.seed))
+  show(worksheets.printed(sheets))
   0
 }
 
 fn run_practice(grammar: Grammar, options: Practice) -> u8 {
-  sheets = sheets_to_ask(grammar, options)
+  sheets = sheets_to_ask(grammar, options.lesson, draw_of(options.count, options.seed))
   show(["Type a sentence for each exercise. An empty line skips it, and Ctrl-D stops."])
-  outcomes = ask_questions(grammar, sheets)
-  show(["", practice.summary(outcomes)])
+  attempts = ask_questions(grammar, sheets)
+  show(["", practice.summary(attempts.map(attempt => attempt.outcome))])
+  if options.mark { show([""] + marks.report(attempts)) }
   0
 }
 
 // Stops early if the input ends.
-fn ask_questions(grammar: Grammar, sheets: [Worksheet]) -> List<Outcome> {
-  var input = io.stdin(), outcomes = List<Outcome>()
+fn ask_questions(grammar: Grammar, sheets: [Worksheet]) -> List<Attempt> {
+  var input = io.stdin(), attempts = List<Attempt>()
   for sheet in sheets {
     if not sheet.questions.is_empty() { show(["", "Lesson {sheet.lesson}"]) }
     for question in sheet.questions {
       show([""])
       show(practice.ask(question))
-      line = input.read_line() else return outcomes
+      line = input.read_line() else return attempts
 
       // Bytes that aren't UTF-8 become U+FFFD, so a garbled long vowel can't pass for a short one.
-      outcomes.push(respond_to(grammar, question, line.utf8_lossy()))
+      reply = line.utf8_lossy()
+      outcome = respond_to(grammar, question, reply)
+      attempts.push(Attempt { question, reply, outcome })
     }
   }
 
-  outcomes
+  attempts
 }
 
 fn respond_to(grammar: Grammar, question: Question, reply: Str) -> Outcome {

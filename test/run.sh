@@ -115,3 +115,8 @@ expect_refusal 1 "The grammar has no sentence for $meaning." make blanks.grammar
 # A blank can be each noun of the whole dictionary in turn.
 "$PROGRAM" make large.grammar 'sing(tense=past, who=?x(number=one))' > out
 [ "$(wc -l < out)" -eq 200010 ]
+
+# All 5,024 of the dictionary's questions are marked, and this reply only answers the first.
+repeat 'zu dāsi sel bāla\n' 5024 | "$PROGRAM" practice large.grammar --mark > out
+expect_line 'Mark: 1 right, 5023 wrong (0%).'
+[ "$(grep -c '^    You wrote: ' out)" -eq 5023 ]
