@@ -223,6 +223,14 @@ fn print_worksheet(grammar: Grammar, options: Print) -> u8 {
 }
 
 fn run_practice(grammar: Grammar, options: Practice) -> u8 {
+  // The mark is for all the replies, and is only shown if it was asked for, after everything else.
+  claim if not options.mark { marks.report never called }
+  claim if succeeds and options.mark {
+    last ask_questions returned asked
+      and last show(lines) returned _
+      and lines == [""] + marks.report(asked)
+  }
+
   sheets = sheets_to_ask(grammar, options.lesson, draw_of(options.count, options.seed))
   show(["Type a sentence for each exercise. An empty line skips it, and Ctrl-D stops."])
   attempts = ask_questions(grammar, sheets)
@@ -233,6 +241,15 @@ fn run_practice(grammar: Grammar, options: Practice) -> u8 {
 
 // Stops early if the input ends.
 fn ask_questions(grammar: Grammar, sheets: [Worksheet]) -> List<Attempt> {
+  // There are as many attempts as responses, and each has the outcome of its own question and
+  // reply.
+  claim if succeeds { result.size == respond_to.calls.size }
+  claim if succeeds {
+    every attempt in result {
+      attempt.outcome == practice.respond(grammar, attempt.question, attempt.reply).outcome
+    }
+  }
+
   var input = io.stdin(), attempts = List<Attempt>()
   for sheet in sheets {
     if not sheet.questions.is_empty() { show(["", "Lesson {sheet.lesson}"]) }

@@ -16,6 +16,17 @@ table mark_for(outcome: Outcome) -> Mark {
 
 // Returns the lines to show.
 pub fn report(attempts: [Attempt]) -> List<Text> {
+  spec credited = attempts.count(attempt => attempt.outcome == :as_asked)
+  spec differing = attempts.filter(attempt => attempt.outcome == :other_meaning)
+  claim result[0] == mark_line(credited, differing.size)
+
+  // Each reply that's counted wrong is listed once, in order, and no other is.
+  claim if differing.is_empty() {
+    result.size == 1
+  } else {
+    result[2..] == differing.flat_map(attempt => review_lines(attempt))
+  }
+
   right = attempts.count(attempt => mark_for(attempt.outcome) == :right)
   wrong = attempts.filter(attempt => mark_for(attempt.outcome) == :wrong)
   var lines: List<Text> = [mark_line(right, wrong.size)]
@@ -30,6 +41,9 @@ fn mark_line(right: Size, wrong: Size) -> Text {
 
 fn percentage(part: Size, whole: Int) -> Int {
   require part <= whole, whole > 0
+
+  // It's at most a half above the exact share, and less than a half below it.
+  claim -whole < 2 * (result * whole - 100 * part) <= whole
 
   100.mul_div(part, whole, :half_up) else never
 }

@@ -40,6 +40,14 @@ pub fn respond(grammar: Grammar, question: Question, reply: Str) -> Feedback {
   claim (result.outcome == :as_asked)
     == (not reply.is_blank() and readings.of_text(grammar, reply).has(question.meaning))
 
+  // Just those learners are told so.
+  claim (result.outcome == :as_asked) == (result.lines.last() == "That says what was asked.")
+
+  // This is the outcome that's marked wrong, so a reply beyond the grammar must never have it.
+  spec said = readings.of_text(grammar, reply)
+  claim (result.outcome == :other_meaning)
+    == (not reply.is_blank() and not said.is_empty() and not said.has(question.meaning))
+
   // The response begins with all that `read` would show, so it has a line for each reading.
   spec description = replies.describe(replies.interpret(grammar, reply), reply)
   claim reply.is_blank() or description.is_prefix_of(result.lines)
