@@ -1,11 +1,5 @@
 # Notes
 
-## Open question
-Should `--mark` count a reply whose features clash as wrong? The ticket doesn't say. Such a reply is
-called "Unrecognized as it stands", so by rule 4 it isn't marked, and nor is any other unrecognized
-reply. So one right reply and nineteen unrecognized ones get 100%, and only the `Replies:` line just
-above the mark counts the nineteen.
-
 ## Rules that must always hold
 1. Every sentence that is made reads back to the meaning that it came from.
 2. A long vowel mark is never dropped, and two words that differ by one are never the same word.
