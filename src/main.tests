@@ -364,6 +364,19 @@ test "a stray brace or an unknown listed name stops every command" with scenario
   })
 }
 
+test "a misspelled name or role in a gloss stops every command" with scenarios {
+  with_tool(() => {
+    (meaning, message) = each(
+      ("bird(number=tow)", "tow, which isn't a feature's value, or a word's or rule's concept"),
+      ("sleep(who=bird(numbr=two))", "numbr, which isn't a role in a word's or rule's meaning"),
+    )
+    exercise = `exercise "The {x} slept." means sleep(tense=past, who=?x:bird(number=?n:one|two))`
+    write_file("g", samples.two_lessons("{exercise} gloss \"two birds\"\n means {meaning}"))
+    command = each("check g", "worksheet g", "practice g", "read g zu", "make g bird")
+    expect run_command(command) == refusal("the grammar, line 12: the gloss has {message}")
+  })
+}
+
 test "check lists each question under its glossed prompt" with scenarios {
   with_tool(() => {
     second = """
