@@ -58,8 +58,8 @@
   character inside the reply is shown as �, as it is everywhere else.
 - An exercise that its lessons can't answer, or can't fill in, stops `check`. It stops `practice` and
   `worksheet` before they begin, unless `--lesson` leaves it out.
-- A stray brace or an unknown listed name stops every command. The line given is the one on which
-  its exercise or gloss begins.
+- A stray brace, an unknown listed name, or an unknown name or role in a gloss stops every command.
+  The line given is the one on which its exercise or gloss begins.
 - A listed name may come from anywhere in the file, even a later lesson. Lists with no name in common
   aren't a mistake in themselves: their blank just has no filling.
 - Two different blanks may take the same name. A repeated blank in a gloss has to fit the same name

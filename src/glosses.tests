@@ -1,11 +1,13 @@
 import random { Rng }
 import ./grammar_file
+import ./grammars { Mistake }
 import ./samples { parse_meaning }
 
 // Each gloss's text is its position.
 fn chosen(glosses: [Str], meaning: Str) -> Text {
   lines = List.filled_by(glosses.size, at => "gloss \"{at}\" means {glosses[at]}\n")
-  grammar = grammar_file.parse(lines.join("") + samples.demo_text)
+  more_names = `word "dil" Other means wash(who=cat, when=wāsh)`
+  grammar = grammar_file.parse(lines.join("") + samples.demo_text + more_names)
   grammar.glossary.text_for(parse_meaning(meaning))
 }
 
@@ -46,9 +48,11 @@ test "the most roles win, at every depth, and then the earliest gloss" {
 }
 
 test "a gloss's text isn't vocabulary, and its names can't be listed" {
-  text = `word "zu" Sentence means yes gloss "aye" means no`
+  text = `word "zu" Sentence means yes gloss "aye" means yes`
   expect not grammar_file.parse(text).has_word("aye")
-  expect grammar_file.parse(text + "\ngloss \"nay\" means ?x:no") fails _
+  expect grammar_file.parse(
+    text + "\ngloss \"nay\" means ?x:no\ngloss \"nay\" means no"
+  ) fails Mistake { line: 2, .. }
 }
 
 // Each name is used in just one way, which it's named after.

@@ -73,6 +73,7 @@ pub fn parse(file: Str) -> Grammar fails Mistake {
   features = reader.values_by_feature.map((feature, values) => Choice { feature, values })
   grammar = Grammar(features, reader.rules, reader.lessons, reader.glossary)
   check_lists(grammar, reader.with_lists)
+  check_glosses(grammar)
   grammar
 }
 
@@ -81,6 +82,14 @@ fn check_lists(grammar: Grammar, with_lists: [(Int, Template)]) {
   known = grammar.names()
   for (line, template) in with_lists {
     if template.complaint_about_lists(known) is some(message) { fail Mistake { line, message } }
+  }
+}
+
+fn check_glosses(grammar: Grammar) {
+  if grammar.glossary.glosses.is_empty() { return }
+  (names, roles) = (grammar.names(), grammar.roles())
+  for gloss in grammar.glossary.glosses {
+    if gloss.complaint(names, roles) is some(message) { fail Mistake { line: gloss.line, message } }
   }
 }
 
@@ -144,7 +153,7 @@ fn Reader.read_exercise(edit self, start: Size, line: Int) {
 fn Reader.read_gloss(edit self, line: Int) {
   text = @read_quoted()
   template = @read_means(line)
-  @glossary.add(Gloss { text, template })
+  @glossary.add(Gloss { line, text, template })
 }
 
 fn Reader.read_means(edit self, line: Int) -> Template {

@@ -23,6 +23,13 @@ pub fn Pattern.add_concepts_to(self, edit names: Set<Text>) {
   for (_, inner) in @roles { inner.add_concepts_to(edit names) }
 }
 
+pub fn Pattern.add_roles_to(self, edit names: Set<Text>) {
+  for (name, inner) in @roles {
+    names.add(name)
+    inner.add_roles_to(edit names)
+  }
+}
+
 pub spec fn Pattern.uses(self, name: Str) -> Bool {
   (@core is :variable(own) and own == name) or any role in @roles { role.1.uses(name) }
 }

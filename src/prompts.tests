@@ -3,7 +3,12 @@ import ./notation { parse_template }
 
 fn asked(text: Str, template: Str) -> Text {
   var glossary = Glossary()
-  glossary.add(Gloss { text: ` two {v} tūī`, template: parse_template("bird(number=two)") })
+  glossary.add(Gloss {
+    line: 1,
+    text: ` two {v} tūī`,
+    template: parse_template("bird(number=two)"),
+  })
+
   filling: Filling = Map.of_pairs([("?v", "see"), ("?ā", "bird")])
   Prompt(text, parse_template(template)).filled(filling, glossary)
 }
