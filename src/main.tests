@@ -728,8 +728,32 @@ test "a mark agrees with what each reply was told" (picks: List<u8>, seed: u8) w
 
 test "a wrong answer can't send control codes to the terminal" with scenarios {
   with_tool(() => {
-    expect mark_of("demo", "zu {each("\t", "\r", "\u{202e}")}dāsi vi").lines()[3]
+    expect mark_of("demo", "zu {each("\r", "\u{202e}")}dāsi vi").lines()[3]
       == "    You wrote: zu \u{fffd}dāsi vi"
+  })
+}
+
+test "a pasted word, gloss or prompt may have direction controls" with scenarios {
+  with_tool(() => {
+    write_file(
+      "g",
+      birds + """
+        word "\u{2066}fo\u{2069}\u{200e}" Noun means fox
+        gloss "\u{202a}red fox\u{202c}" means fox
+        exercise "The \{x}\u{200f} slept.\u{61c}" means sleep(tense=past, who=?x:fox(number=one))
+        """,
+    )
+    expect mark_of("g", "zu lūmo sel bāla").lines()[2..] == [
+      "  The red fox slept.",
+      "    You wrote: zu lūmo sel bāla",
+      "    From the lesson: zu lūmo sel fo",
+    ]
+  })
+}
+
+test "each tab in a wrong answer is shown as a space" with scenarios {
+  with_tool(() => {
+    expect mark_of("demo", "zu\tdāsi\t\tvi").lines()[3] == "    You wrote: zu dāsi  vi"
   })
 }
 
