@@ -95,6 +95,31 @@ test "outside quotes, every invisible character is ignored, wherever it is" {
   }
 }
 
+// Has each kind of quoted text, with `extra` around each of its characters.
+fn with_quotes_holding(extra: Str) -> Grammar {
+  [word, item, asked, gloss] = [" ba\u{304}la sa ", "lo", `The {x}.`, "a bird"].map(
+    text => "\"{samples.interleaved(text, extra)}\""
+  ) else panic("there are four")
+  parse("""
+    lesson one word {word} Noun means bird
+    rule Sentence = {item} ?x:Noun means ?x
+    exercise {asked} means ?x
+    gloss {gloss} means bird
+    """)
+}
+
+test "inside quotes, any invisible character is accepted, and a direction control is absent" {
+  set_time_limit(120s)
+  direction_controls = "\u{61c}\u{200e}\u{200f}\u{202a}\u{202b}\u{202c}\u{202d}\u{202e}"
+    + "\u{2066}\u{2067}\u{2068}\u{2069}"
+  plain = with_quotes_holding("")
+  for invisible in samples.invisibles() {
+    expect (with_quotes_holding(invisible) == plain) == direction_controls.contains(invisible)
+  }
+
+  expect with_quotes_holding(direction_controls) == plain
+}
+
 test "an invisible character doesn't join two line breaks into one" {
   expect complaint("\r\u{200b}\nwrod")
     == "5: expected feature, lesson, word, rule, exercise or gloss"

@@ -1,3 +1,4 @@
+import printf
 import ./samples
 import ./worksheets
 
@@ -48,5 +49,14 @@ test "a reply is listed as it was typed, without any kind of space at its ends" 
   typed = "ZU  lu\u{304}mo\u{a0}sel bāla?"
   for space in samples.spaces() {
     expect report_on(["{space} {typed} {space}"])[3] == "    You wrote: {typed}"
+  }
+}
+
+test "any kind of space between a reply's words is printed as a space" {
+  for space in samples.spaces() {
+    shown = if space == "\t" { Text(" ") } else { space }
+    line = report_on(["zu{space}lūmo {space}{space}sel bāla"])[3]
+    expect printf.replace_control_chars(line)
+      == "    You wrote: zu{shown}lūmo {shown}{shown}sel bāla"
   }
 }
