@@ -20,6 +20,7 @@
 13. `--mark` only adds lines at the end of practice.
 14. The number right is the number of replies that were told "That says what was asked."
 15. Each reply that's counted wrong is listed once, and no other is.
+16. A direction control in the grammar's quoted text never changes an answer.
 
 ## Other rules that a user would notice
 - Lessons limit the sentences that are made, but a reply is read with the whole grammar.
@@ -54,8 +55,8 @@
 - When a reply means something else, practice lists how its nearest reading differs.
 - Practice gives a mark only with `--mark`, and saves nothing. Its summary counts unrecognized replies
   apart.
-- `You wrote:` leaves out any kind of space at either end. A tab, a direction mark or another control
-  character inside the reply is shown as �, as it is everywhere else.
+- `You wrote:` leaves out any kind of space at either end. Inside the reply, each tab is shown as one
+  space. A direction mark or another control character is shown as �, as in any words from a reply.
 - An exercise that its lessons can't answer, or can't fill in, stops `check`. It stops `practice` and
   `worksheet` before they begin, unless `--lesson` leaves it out.
 - A stray brace, an unknown listed name, or an unknown name or role in a gloss stops every command.

@@ -39,7 +39,12 @@ fn with_line_feeds(file: Str) -> Text {
 
 const quote_or_comment = ascii_set("\"#")
 
-// Quoted text stays as it was written. So does a comment, in which a quote opens nothing.
+// These come with pasted text, and can't be seen.
+fn is_direction_control(c: Char) -> Bool {
+  c is '\u{61c}' | '\u{200e}' | '\u{200f}' | '\u{202a}'..='\u{202e}' | '\u{2066}'..='\u{2069}'
+}
+
+// Quoted text only loses its direction controls. So does a comment, in which a quote opens nothing.
 fn with_plain_notation(text: Str) -> Text {
   var input = scan.new(text), plain = ""
   while not input.is_at_end() {
@@ -52,7 +57,7 @@ fn with_plain_notation(text: Str) -> Text {
       _ = input.eat_until('\n')
     }
 
-    plain.add(input.text_since(start))
+    plain.add(unicode.split_where(input.text_since(start), is_direction_control).join(""))
   }
 
   plain

@@ -49,6 +49,7 @@ fn percentage(part: Size, whole: Int) -> Int {
 }
 
 fn review_lines(attempt: Attempt) -> List<Text> {
-  ["  {attempt.question.prompt}", "    You wrote: {unicode.trim(attempt.reply)}"]
+  written = unicode.trim(attempt.reply).replace("\t", " ")
+  ["  {attempt.question.prompt}", "    You wrote: {written}"]
     + practice.answer_lines(attempt.question).map(line => "    {line}")
 }
