@@ -208,6 +208,40 @@ test "an exercise is refused in little memory, however many answers the earlier 
     == Mistake { line: 13, message: "the lessons up to {lesson} have no sentence for {meaning}" }
 }
 
+const date = "Month=?a, Day=?b, Hour=?c, Minute=?d"
+
+fn dates() -> Grammar {
+  parts = [("Month", 12), ("Day", 31), ("Hour", 24), ("Minute", 60)]
+  grammar_file.parse(
+    parts.map(part => samples.numbered_words(part.0, part.1)).join("") + """
+      rule Date[{date}] = Month[Month=?a] Day[Day=?b] Hour[Hour=?c] Minute[Minute=?d]
+      rule Sentence = "zu" Date[{date}] means meet({date})
+      lesson dates
+      exercise "We meet on \{b}/\{a} at \{c}.\{d}." means meet({date})
+      """
+  )
+}
+
+test "a few dates are made in little memory" {
+  grammar = dates()
+  meaning = notation.parse_template("meet(Month=1, Day=8, Hour=9, Minute=?m:15|30|45)")
+  expect tasks.isolated(limits: costs.small, () => made_lines(grammar, meaning, 1)) == [
+    "meet(Day=8, Hour=9, Minute=15, Month=1)",
+    "  zu zMonth1 zDay8 zHour9 zMinute15",
+    "meet(Day=8, Hour=9, Minute=30, Month=1)",
+    "  zu zMonth1 zDay8 zHour9 zMinute30",
+    "meet(Day=8, Hour=9, Minute=45, Month=1)",
+    "  zu zMonth1 zDay8 zHour9 zMinute45",
+  ]
+}
+
+test "a worksheet of 20 dates is drawn in little memory" {
+  grammar = dates()
+  draw = Draw { count: Nat.from_u64(20), seed: default_seed }
+  sheets = tasks.isolated(limits: costs.small, () => all_worksheets(grammar, draw))
+  expect sheets[0].questions.size == 20
+}
+
 test "practice asks a lesson's exercises, and responds to each reply" with scenarios {
   with_tool(() => {
     expected = """

@@ -102,3 +102,10 @@ pub fn two_lessons(first: Str = "", second: Str = "") -> Text {
     {second}
     """
 }
+
+// A feature whose values are the numbers up to `count`, and a category with a word for each.
+pub fn numbered_words(name: Str, count: Size) -> Text {
+  values = List.filled_by(count, index => "{index + 1}")
+  "feature {name}: {values.join(", ")}\n"
+    + values.map(value => "word \"z{name}{value}\" {name}[{name}={value}]\n").join("")
+}
