@@ -1,6 +1,8 @@
 // A short answer mustn't cost as much as listing everything that could have gone into it.
+import big { Nat }
 import random { Rng }
 import tasks
+import ./draws { Draw }
 import ./fillings { Fillings }
 import ./grammar_file
 import ./grammars { Grammar }
@@ -213,4 +215,50 @@ test "millions of fillings are ruled out in little memory, whatever rules them o
   template = parse_template(each(right, "and(left={samples.someone_sees}, right={right})"))
   grammar = grammar_file.parse(samples.large_text() + rules)
   expect tasks.isolated(limits: small, () => Fillings(grammar, template, 1).is_empty())
+}
+
+// Eight features of ten values each can be mixed in 100 million ways.
+const carried: List<Text> = ["A", "B", "C", "D", "E", "F", "G", "H"]
+
+fn passed_on(names: [Text]) -> Text { names.map(name => "{name}=?{name}").join(", ") }
+
+// Adds rules that gather the features into one phrase, in random groups. Returns that as a part.
+fn random_carrier(edit rng: Rng, names: [Text], edit rules: Text) -> Text {
+  phrase = "{names.join("")}[{passed_on(names)}]"
+  if names.size == 1 { return phrase }
+  var parts = List<Text>(), start = 0
+  while start < names.size {
+    end = rng.between(start + 1, if start == 0 { names.size - 1 } else { names.size })
+    parts.push(random_carrier(edit rng, names[start..end], edit rules))
+    start = end
+  }
+
+  rules.add("rule {phrase} = {parts.join(" ")}\n")
+  phrase
+}
+
+test "features that a phrase carries take little memory, however they reach the meaning" (
+  seed: Int,
+) {
+  var rng = random.new(seed), rules = carried.map(name => samples.numbered_words(name, 10)).join("")
+  (all, carrier) = (passed_on(carried), random_carrier(edit rng, carried, edit rules))
+  rules.add("word \"zu\" Verb[A=1|2] means meet\n")
+  rules.add(
+    each(
+      "rule Sentence = ?v:Verb {carrier} means ?v({all})",
+      "rule Sentence = ?v:Verb[A=?A] {carrier} means ?v({all})",
+      "rule Sentence[{all}] = ?v:Verb {carrier} means ?v({all})",
+      "rule When[{all}] = {carrier} rule Sentence = ?v:Verb When[{all}] means ?v({all})",
+      "rule Act[{all}] = ?v:Verb {carrier} means ?v rule Sentence = ?x:Act[{all}] means ?x({all})",
+      "rule Act[{all}] = ?v:Verb {carrier} means ?v({all}) rule Sentence = ?x:Act means ?x",
+    )
+  )
+  grammar = grammar_file.parse(rules)
+  tasks.isolated(limits: small, () => {
+    meaning = parse_meaning("meet(A=1, B=2, C=3, D=4, E=5, F=6, G=7, H=8)")
+    expect sentences.for_meaning(grammar, meaning, 0) == ["zu zA1 zB2 zC3 zD4 zE5 zF6 zG7 zH8"]
+    draw = Draw { count: Nat.from_u64(3), seed: Nat.from_u64(1) }
+    expect draw.from(Fillings(grammar, parse_template("?v({all})"), 0), 0, 0).size == 3
+    expect Fillings(grammar, parse_template("part({all})"), 0).is_empty()
+  })
 }
