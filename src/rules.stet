@@ -34,13 +34,38 @@ pub fn Rule.is_entry(self) -> Bool { @items.all(item => item is :spelling(_)) }
 // The values that a rule's slots can still have, partway through its parts.
 pub type Agreement = List<Choice>
 
-// Returns none if a phrase with these features can't be this part.
-pub fn Part.agree(self, take agreement: Agreement, features: [Choice]) -> Agreement? {
-  for slot in @slots {
+fn narrowed(take agreement: Agreement, slots: [Size], features: [Choice]) -> Agreement? {
+  for slot in slots {
     if not agreement[slot].narrow(features) { return none }
   }
 
   agreement
+}
+
+// Returns none if a phrase with these features can't be this part.
+pub fn Part.agree(self, take agreement: Agreement, features: [Choice]) -> Agreement? {
+  narrowed(agreement, @slots, features)
+}
+
+// Keeps each value that one of these phrases would leave. Returns none if none can be this part.
+pub fn Part.agree_with_any(self, take agreement: Agreement, phrases: [Features]) -> Agreement? {
+  possible = phrases.filter_map(features => @agree(copy agreement, features))
+  if possible.is_empty() { return none }
+  for slot in @slots {
+    agreement[slot].values.retain(value => possible.any(one => one[slot].values.has(value)))
+  }
+
+  agreement
+}
+
+// The values that a phrase for this part is allowed.
+pub fn Part.allowed(self, agreement: [Choice]) -> Features {
+  @slots.map(slot => copy agreement[slot])
+}
+
+// The agreement to begin with, for a phrase that's only allowed these values.
+pub fn Rule.start_within(self, allowed: [Choice]) -> Agreement? {
+  narrowed(@slots, @phrase_slots, allowed)
 }
 
 pub fn Rule.phrase_features(self, agreement: [Choice]) -> Features {

@@ -4,7 +4,7 @@ import ./features { Features }
 import ./grammars { Grammar }
 import ./meanings { Meaning }
 import ./patterns { Bindings }
-import ./plans { Plan, Planner, bindings_for, goal_for }
+import ./plans { Plan, Planner, Request, bindings_for, goal_for }
 import ./readings
 import ./rules { Agreement, Rule }
 
@@ -18,11 +18,11 @@ type Maker {
   grammar: read Grammar,
   last_lesson: Size,
   planner: Planner,
-  made: Map<(Goal, List<Features>), List<Phrase>> = Map(),  // by goal, and the wanted features
+  made: Map<(Request, List<Features>), List<Phrase>> = Map(),  // by request, and wanted features
 }
-  claim every request, phrases in @made {
+  claim every key, phrases in @made {
     every phrase in phrases {
-      can_say(rules_up_to(@grammar, @last_lesson), request.0, phrase.text)
+      can_say(rules_up_to(@grammar, @last_lesson), key.0.goal, phrase.text)
     }
   }
 
@@ -43,9 +43,9 @@ pub fn for_meaning(grammar: Grammar, meaning: Meaning, last_lesson: Size) -> Lis
   claim every sentence in result { is_taught_sentence(grammar, last_lesson, meaning, sentence) }
 
   var maker = Maker { grammar, last_lesson, planner: Planner(grammar, last_lesson) }
-  goal = Goal { category: grammars.sentence, meaning }
-  wanted = maker.planner.features_for(goal)
-  phrases = maker.phrases_for(goal, wanted)
+  request = Request { goal: Goal { category: grammars.sentence, meaning } }
+  wanted = maker.planner.features_for(request)
+  phrases = maker.phrases_for(request, wanted)
   made = Set.of(phrases.map(phrase => copy phrase.text)).keys()
   for sentence in made {
     if not readings.include(grammar, sentence, meaning) {
@@ -57,20 +57,21 @@ pub fn for_meaning(grammar: Grammar, meaning: Meaning, last_lesson: Size) -> Lis
 }
 
 // Lists the phrases that have one of the wanted sets of features.
-fn Maker.phrases_for(edit self, goal: Goal, wanted: List<Features>) -> List<Phrase> {
+fn Maker.phrases_for(edit self, request: Request, wanted: List<Features>) -> List<Phrase> {
   claim identical(@grammar, old @grammar) and @last_lesson == old @last_lesson
-  claim every phrase in result { can_say(@taught(), goal, phrase.text) }
+  claim every phrase in result { can_say(@taught(), request.goal, phrase.text) }
 
-  request = (copy goal, copy wanted)
-  if @made.get(request) is some(known) { return known }
+  key = (copy request, copy wanted)
+  if @made.get(key) is some(known) { return known }
   var found = Set<Phrase>()
   grammar = @grammar
+  goal = request.goal
   for index in grammar.rules_making(goal.category, goal.meaning?.concept, @last_lesson) {
     invariant every phrase in found { can_say(@taught(), goal, phrase.text) }
 
     rule = grammar.rules[index]
     bindings = bindings_for(rule, goal.meaning) else continue
-    plan = @planner.plan(rule, bindings, wanted) else continue
+    plan = @planner.plan(rule, bindings, request.allowed, wanted) else continue
     for draft in @drafts_for(rule, bindings, plan) {
       text = draft.pieces.join(" ")
       proof derivations.rule_makes_phrase(@taught(), goal, rule, bindings, draft.pieces, text)
@@ -78,7 +79,7 @@ fn Maker.phrases_for(edit self, goal: Goal, wanted: List<Features>) -> List<Phra
     }
   }
 
-  @made[request] = found.keys()
+  @made[key] = found.keys()
   found.keys()
 }
 
@@ -99,11 +100,12 @@ fn Maker.drafts_for(edit self, rule: Rule, bindings: Bindings, plan: Plan) -> Li
       :spelling(spelling) => for edit draft in drafts { draft.pieces.push(spelling.text) }
       :part(part) => {
         steps = plan.steps.get(index) else panic("a plan has steps for each part")
-        wanted = Set.of(steps.map((before, _) => copy before.1)).keys()
-        candidates = @phrases_for(goal_for(part, bindings), wanted)
+        wanted = Set.of(steps.next.map((before, _) => copy before.1)).keys()
+        request = Request { goal: goal_for(part, bindings), allowed: steps.allowed }
+        candidates = @phrases_for(request, wanted)
         drafts = drafts.flat_map(draft => candidates.filter_map(phrase => {
           Draft {
-            agreement: try steps.get((copy draft.agreement, copy phrase.features)),
+            agreement: try steps.next.get((copy draft.agreement, copy phrase.features)),
             pieces: draft.pieces + [copy phrase.text],
           }
         }))
