@@ -4,7 +4,7 @@ import ./samples
 
 fn names(extra: Str, text: Str, lesson: Size, given: [(Text, Text)], blank: Text) -> List<Text> {
   grammar = grammar_file.parse(samples.demo_text + extra)
-  (network, top) = plan(grammar, parse_template(text), lesson)
+  (network, top) = plan(grammar, parse_template(text), lesson, few_mixes)
   filling = Map.of_pairs(given)
   found = network.names_for(top, filling, blank)
   expect network.allows(top, filling) == not found.is_empty()

@@ -14,8 +14,13 @@ pub type Fillings {
 }
 
 // It uses no word or rule from after `last_lesson`.
-pub fn Fillings.new(grammar: Grammar, template: Template, last_lesson: Size) -> Fillings {
-  (network, top) = blank_plans.plan(grammar, template, last_lesson)
+pub fn Fillings.new(
+  grammar: Grammar,
+  template: Template,
+  last_lesson: Size,
+  max_mixes: Size = blank_plans.few_mixes,
+) -> Fillings {
+  (network, top) = blank_plans.plan(grammar, template, last_lesson, max_mixes)
   repeated = Map.of(template.repeated_blanks(), blank => {
     (copy blank, network.group_alike(network.names_for(top, Map(), blank)))
   })

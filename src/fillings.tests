@@ -16,6 +16,9 @@ fn listed(grammar: Grammar, text: Str, lesson: Size) -> List<Text> {
   template = parse_template(text)
   fillings = Fillings(grammar, template, lesson)
   expect fillings.is_empty() == fillings.all().is_empty()
+
+  // These grammars are too small to have many mixes, so this plans them as if they had.
+  expect Fillings(grammar, template, lesson, max_mixes: 0).all() == fillings.all()
   texts(template, fillings.all())
 }
 

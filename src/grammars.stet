@@ -28,6 +28,7 @@ pub type Grammar {
   by_first_category: Map<Text, List<Size>> = Map(),
   by_category: Map<Text, List<Size>> = Map(),
   by_result: Map<(Text, Text?), List<Size>> = Map(),  // by category, and the concept if it's fixed
+  mix_counts: Map<Text, F64> = Map(),                 // the largest of each category's rules
 }
   claim every key, indexes in @by_result {
     every index in indexes { index < @rules.size and @rules[index].category == key.0 }
@@ -51,6 +52,8 @@ pub fn Grammar.new(
     }
 
     grammar.by_category.get_or_insert(rule.category, []).push(index)
+    edit most = grammar.mix_counts.get_or_insert(rule.category, 1.0)
+    most = max(most, rule.mix_count())
     concept: Text? = if rule.meaning?.core is some(:concept(name)) { name } else { none }
     grammar.by_result.get_or_insert((copy rule.category, concept), []).push(index)
   }
@@ -105,6 +108,11 @@ pub fn Grammar.rules_making(self, category: Str, concept: Text?, last_lesson: Si
 // The same, for a phrase with any concept.
 pub fn Grammar.rules_of_category(self, category: Str, last_lesson: Size) -> List<Size> {
   (@by_category.get(category) else []).filter(index => @rules[index].lesson <= last_lesson)
+}
+
+// Whether one rule could give a phrase of this category more than `count` mixes of values.
+pub fn Grammar.has_more_mixes_than(self, category: Str, count: Size) -> Bool {
+  @mix_counts.get(category) is some(most) and most > F64(count)
 }
 
 // Lessons count from 1.

@@ -127,9 +127,8 @@ fn Planner.offers_for(
   offers
 }
 
-pub fn is_used_after(rule: Rule, index: Size, slot: Size) -> Bool {
-  rule.phrase_slots.has(slot)
-    or rule.items[index + 1..].any(item => item is :part(part) and part.slots.has(slot))
+fn is_used_after(rule: Rule, index: Size, slot: Size) -> Bool {
+  rule.phrase_slots.has(slot) or rule.has_slot_from(index + 1, slot)
 }
 
 pub fn goal_for(part: Part, bindings: Bindings) -> Goal {

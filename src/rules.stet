@@ -31,6 +31,21 @@ pub fn Rule.parts(self) -> List<Part> {
 // An entry has nothing but quoted words, whether it was written as a word or as a rule.
 pub fn Rule.is_entry(self) -> Bool { @items.all(item => item is :spelling(_)) }
 
+// Whether any of the items from position `first` on has the slot.
+pub fn Rule.has_slot_from(self, first: Size, slot: Size) -> Bool {
+  @items[first..].any(item => item is :part(part) and part.slots.has(slot))
+}
+
+// The number of ways to give one value to each variable that the phrase carries.
+pub fn Rule.mix_count(self) -> F64 {
+  var count = 1.0
+  for _, slot in @slots_by_variable {
+    if @phrase_slots.has(slot) { count *= F64(@slots[slot].values.size) }
+  }
+
+  count
+}
+
 // The values that a rule's slots can still have, partway through its parts.
 pub type Agreement = List<Choice>
 

@@ -120,3 +120,21 @@ expect_refusal 1 "The grammar has no sentence for $meaning." make blanks.grammar
 repeat 'zu dāsi sel bāla\n' 5024 | "$PROGRAM" practice large.grammar --mark > out
 expect_line 'Mark: 1 right, 5023 wrong (0%).'
 [ "$(grep -c '^    You wrote: ' out)" -eq 5023 ]
+
+# A date that carries five features has over 5 million mixes of them.
+for pair in Year:10 Month:12 Day:31 Hour:24 Minute:60; do
+  name=${pair%:*} count=${pair#*:}
+  echo "feature $name: $(seq -s, "$count")"
+  for value in $(seq "$count"); do echo "word \"z$name$value\" $name[$name=$value]"; done
+done > dates.grammar
+all='Year=?y, Month=?a, Day=?b, Hour=?c, Minute=?d'
+cat >> dates.grammar <<GRAMMAR
+rule Date[$all] = Year[Year=?y] Month[Month=?a] Day[Day=?b] Hour[Hour=?c] Minute[Minute=?d]
+rule Sentence = "zu" Date[$all] means meet($all)
+lesson dates
+exercise "We meet on {b}/{a}/{y} at {c}.{d}." means meet($all)
+GRAMMAR
+timeout 5 "$PROGRAM" make dates.grammar 'meet(Year=7, Month=1, Day=8, Hour=9, Minute=30)' > out
+expect_line 'zu zYear7 zMonth1 zDay8 zHour9 zMinute30'
+timeout 5 "$PROGRAM" worksheet dates.grammar --count 20 > out
+[ "$(wc -l < out)" -eq 43 ]
