@@ -262,3 +262,62 @@ test "features that a phrase carries take little memory, however they reach the 
     expect Fillings(grammar, parse_template("part({all})"), 0).is_empty()
   })
 }
+
+// "di" joins two things in three ways, and also comes between a sentence's things.
+const di = """
+  feature number: one, two, many
+  feature object: yes, no
+  word "fēlu" Verb[object=yes] means see
+  word "lūmo" Verb[object=no] means sleep
+  word "bala" Thing[number=?n] means fish(number=?n)
+  rule Thing[number=?n] = ?x:Thing[number=?n] "di" ?y:Thing means ?x(owner=?y)
+  rule Thing[number=?n] = ?x:Thing[number=?n] "di" ?y:Thing means ?x(place=?y)
+  rule Thing[number=?n] = ?x:Thing[number=?n] "di" ?y:Thing means ?x(source=?y)
+
+  """
+
+const five_things = di + """
+  rule Sentence = ?a:Thing "di" ?b:Thing "di" ?c:Thing "di" ?d:Thing "di" ?e:Thing
+    ?v:Verb[object=yes] means ?v(a=?a, b=?b, c=?c, d=?d, e=?e)
+  """
+
+const owned_fish = "fish(number=one, owner=fish(number=one))"
+
+test "one sentence is made in little memory, though a word in it has several uses" {
+  roles = ["a", "b", "c", "d", "e"].map(role => "{role}={owned_fish}").join(", ")
+  made = tasks.isolated(limits: small, () => {
+    sentences.for_meaning(grammar_file.parse(five_things), parse_meaning("see({roles})"), 0)
+  })
+
+  expect made == ["bala di ".repeat(9) + "bala fēlu"]
+}
+
+fn response(grammar: Str, reply: Str) -> List<Text> {
+  tasks.isolated(limits: small, () => {
+    replies.describe(replies.interpret(grammar_file.parse(grammar), reply), reply)
+  })
+}
+
+test "one clash is found in little memory, though a word beside it has several uses" {
+  expect response(five_things, "bala di ".repeat(14) + "bala lūmo")[1..]
+    == [`  object: the rule on line 9 calls for yes, but "lūmo" is no`]
+}
+
+const three_entries = """
+  feature number: one, two, many
+  word "bala" Noun[number=one] means fish
+  word "bala" Noun[number=two] means fish
+  word "bala" Noun[number=many] means fish
+
+  """
+
+fn joined(count: Int, separator: Str, piece: fn(Int) -> Text) -> Text {
+  List.filled_by(count, at => piece(at)).join(separator)
+}
+
+test "one reading is found in little memory, though each of its words has three entries" {
+  parts = joined(12, " ", at => "?x{at}:Noun")
+  rule = "rule Sentence = {parts} means list({joined(12, ", ", at => "r{at}=?x{at}")})"
+  expect response(three_entries + rule, "bala ".repeat(12))[1..]
+    == ["  {parse_meaning("list({joined(12, ", ", at => "r{at}=fish")})")}"]
+}
