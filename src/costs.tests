@@ -321,3 +321,55 @@ test "one reading is found in little memory, though each of its words has three 
   expect response(three_entries + rule, "bala ".repeat(12))[1..]
     == ["  {parse_meaning("list({joined(12, ", ", at => "r{at}=fish")})")}"]
 }
+
+type Width = Int where 12 <= it <= 16
+
+test "a long rule takes little memory, whatever it does with each part's features" (
+  seed: Int,
+  width: Width,
+) {
+  var rng = random.new(seed), parts = "", roles = List<Text>(), asked = List<Text>()
+  for at in 0..width {
+    (features, role) = match rng.below(4) {
+      0 => (Text(""), Text(""))
+      1 => (Text("[number=one|two]"), Text(""))
+      2 => ("[number=?n{at}] Echo[number=?n{at}]", Text(""))
+      else => ("[number=?n{at}]", "(number=?n{at})")
+    }
+
+    parts.add(" ?x{at}:Noun{features}")
+    roles.push("r{at}=?x{at}{role}")
+    asked.push("r{at}=fish{role.replace("?n{at}", "two")}")
+  }
+
+  text = three_entries + """
+    word "bala" Echo[number=one|two] word "bala" Echo[number=many]
+    word "sel" End[number=one] word "sōl" End[number=two]
+    rule Sentence = {parts} End[number=one] means list({roles.join(", ")})
+    """
+  list = "bala ".repeat(width + parts.count("Echo"))
+  meaning = parse_meaning("list({asked.join(", ")})")
+  expect tasks.isolated(
+    limits: small,
+    () => sentences.for_meaning(grammar_file.parse(text), meaning, 0),
+  ) == ["{list}sel"]
+  expect response(text, "{list}sōl")[1..]
+    == [`  number: the rule on line 7 calls for one, but "sōl" is two`]
+}
+
+test "a long rule takes little memory, however its words could be shared among its parts" {
+  set_time_limit(120s)
+  width = each(3, 7, 11)
+  text = di + """
+    rule Sentence = {joined(width, ` "di" `, at => "?x{at}:Thing")} ?v:Verb[object=yes]
+      means ?v({joined(width, ", ", at => "r{at}=?x{at}")})
+    """
+  list = "bala di ".repeat(2 * width - 1) + "bala"
+  meaning = parse_meaning("see({joined(width, ", ", at => "r{at}={owned_fish}")})")
+  expect tasks.isolated(
+    limits: small,
+    () => sentences.for_meaning(grammar_file.parse(text), meaning, 0),
+  ) == ["{list} fēlu"]
+  expect response(text, "{list} lūmo")[1..]
+    == [`  object: the rule on line 9 calls for yes, but "lūmo" is no`]
+}
