@@ -1,16 +1,45 @@
 // Holds all of a reply's readings without listing them. Each node stands for the meanings that a
 // phrase can have, and is shared by all the readings that have that phrase.
 import ./meanings { Meaning }
-import ./patterns { Bindings, Pattern }
+import ./patterns { Bindings, Pattern, includes }
 
-// One way for a phrase to get its meaning. Each variable takes any meaning of its source node.
-pub data Way { pattern: Pattern, sources: Map<Text, Size> } where pattern.is_bound_by(sources)
+// Gives values to a pattern's variables, by taking apart any one of a node's meanings.
+pub data Source { node: Size, pattern: Pattern }
+
+// The variable takes the whole meaning.
+pub fn Source.new(node: Size, variable: Str) -> Source {
+  Source { node, pattern: Pattern { core: :variable(variable) } }
+}
+
+// One way for a phrase to get its meaning.
+pub data Way { pattern: Pattern, sources: List<Source> } where is_supplied(pattern, sources)
+
+spec fn supplies(sources: [Source], name: Str) -> Bool {
+  any source in sources { source.pattern.uses(name) }
+}
+
+fn is_supplied(pattern: Pattern, sources: [Source]) -> Bool {
+  claim result == every name: Text {
+    if pattern.uses(name) { supplies(sources, name) }
+  }
+
+  if pattern.core is :variable(name)
+      and not sources.any(source => source.pattern.has_variable(name)) {
+    return false
+  }
+
+  for (_, inner) in pattern.roles {
+    if not is_supplied(inner, sources) { return false }
+  }
+
+  true
+}
 
 pub type Forest { nodes: List<List<Way>> }
   // A node comes after its sources.
   claim every node, ways in @nodes {
     every way in ways {
-      every _, source in way.sources { source < node }
+      every source in way.sources { source.node < node }
     }
   }
 
@@ -20,7 +49,7 @@ pub fn Forest.has_nodes(self, nodes: [Size]) -> Bool { nodes.all(node => node < 
 
 // Returns the new node.
 pub fn Forest.add(edit self, take ways: List<Way>) -> Size {
-  require ways.all(way => way.sources.all((_, source) => source < @nodes.size))
+  require ways.all(way => way.sources.all(source => source.node < @nodes.size))
 
   @nodes.push(ways)
   @nodes.size - 1
@@ -29,27 +58,23 @@ pub fn Forest.add(edit self, take ways: List<Way>) -> Size {
 // The meanings of some of the nodes.
 type Listing = Map<Size, List<Meaning>>
 
-spec fn Way.gives(self, bindings: Bindings, meaning: Meaning) -> Bool {
-  @pattern.gives(bindings, meaning) and every variable, _ in bindings { @sources.has(variable) }
+spec fn Source.offers(self, listing: Listing, bindings: Bindings) -> Bool {
+  listing.get(@node) is some(known) and any inner in known { @pattern.gives(bindings, inner) }
 }
 
 spec fn Way.draws_from(self, listing: Listing, bindings: Bindings) -> Bool {
-  every variable, source in @sources {
-    bindings.get(variable) is some(inner)
-      and listing.get(source) is some(known)
-      and known.has(inner)
-  }
+  every source in @sources { source.offers(listing, bindings) }
 }
 
 spec fn Way.has_sources_in(self, listing: Listing) -> Bool {
-  every _, source in @sources { listing.has(source) }
+  every source in @sources { listing.has(source.node) }
 }
 
 // Whether `found` has all that the way can make from its sources' meanings.
 spec fn Way.is_covered(self, listing: Listing, found: [Meaning]) -> Bool {
   @has_sources_in(listing) and every bindings: Bindings {
     every meaning: Meaning {
-      if @draws_from(listing, bindings) and @gives(bindings, meaning) { found.has(meaning) }
+      if @draws_from(listing, bindings) and @pattern.gives(bindings, meaning) { found.has(meaning) }
     }
   }
 }
@@ -110,7 +135,7 @@ spec fn Forest.has_sources_within(self, within: Set<Size>, first: Int) -> Bool {
   every node, ways in @nodes {
     if node >= first and within.has(node) {
       every way in ways {
-        every _, source in way.sources { within.has(source) }
+        every source in way.sources { within.has(source.node) }
       }
     }
   }
@@ -130,11 +155,11 @@ fn Forest.nodes_within(self, tops: [Size]) -> Set<Size> {
       invariant every other: Size {
         within.has(other)
           == (before.has(other) or any done in ways[..at] {
-            any _, source in done.sources { source == other }
+            any source in done.sources { source.node == other }
           })
       }
 
-      within.extend(way.sources.values())
+      within.extend(way.sources.map(source => source.node))
     }
   }
 
@@ -159,22 +184,14 @@ fn meanings_by(ways: [Way], listing: Listing) -> List<Meaning> {
 
 fn Way.meanings(self, listing: Listing) -> List<Meaning> {
   proved require @has_sources_in(listing)
-  claim never panics except ["deep recursion"]
+  claim never panics except ["deep recursion", "deep values"]
   claim terminates
   claim @is_covered(listing, result)
 
   all = @all_bindings(listing)
 
-  // Whatever bindings give a meaning are within one of these, which therefore gives it too.
-  prove every wanted: Bindings {
-    every meaning: Meaning {
-      if @draws_from(listing, wanted) and @gives(wanted, meaning) {
-        any bindings in all { patterns.includes(bindings, wanted) }
-      }
-    }
-  }
-
-  proof patterns.more_bindings_give_the_same(@pattern)
+  // Whatever bindings give a meaning include one of these, which therefore gives it too.
+  proof patterns.unused_bindings_change_nothing(@pattern)
   var found = List<Meaning>()
   for at, bindings in all {
     invariant every done in all[..at] {
@@ -192,62 +209,76 @@ fn Way.meanings(self, listing: Listing) -> List<Meaning> {
 // Lists each combination of the sources' meanings.
 fn Way.all_bindings(self, listing: Listing) -> List<Bindings> {
   proved require @has_sources_in(listing)
-  claim never panics
+  claim never panics except ["deep recursion", "deep values"]
   claim terminates
   claim every bindings in result {
-    every variable, _ in @sources { bindings.has(variable) }
+    every source in @sources { source.pattern.has_values_in(bindings) }
   }
 
   claim every wanted: Bindings {
     if @draws_from(listing, wanted) {
-      any bindings in result {
-        every variable, _ in @sources { bindings.get(variable) == wanted.get(variable) }
-      }
+      any bindings in result { includes(wanted, bindings) }
     }
   }
 
   var all: List<Bindings> = [Map()]
-  for variable, source in @sources {
+  for at, source in @sources {
     invariant every bindings in all {
-      every done, _ in @sources { _rest.has(done) or bindings.has(done) }
+      every done in @sources[..at] { done.pattern.has_values_in(bindings) }
     }
 
     invariant every wanted: Bindings {
       if @draws_from(listing, wanted) {
-        any bindings in all {
-          every done, _ in @sources { _rest.has(done) or bindings.get(done) == wanted.get(done) }
-        }
+        any bindings in all { includes(wanted, bindings) }
       }
     }
 
-    all = with_each(all, variable, listing.get(source) else panic("a node comes after its sources"))
+    all = with_each(all, source.all_bindings(listing))
   }
 
   all
 }
 
-fn with_each(all: [Bindings], variable: Text, candidates: [Meaning]) -> List<Bindings> {
-  claim every bindings in result {
-    bindings.has(variable) and any earlier in all {
-      every other, _ in earlier { bindings.has(other) }
+fn Source.all_bindings(self, listing: Listing) -> List<Bindings> {
+  proved require listing.has(@node)
+  claim never panics except ["deep recursion", "deep values"]
+  claim terminates
+  claim every bindings in result { @pattern.has_values_in(bindings) }
+  claim every wanted: Bindings {
+    if @offers(listing, wanted) {
+      any bindings in result { includes(wanted, bindings) }
     }
   }
 
-  claim every earlier in all {
-    every meaning in candidates {
-      any bindings in result {
-        bindings.get(variable) == meaning and every other: Text {
-          other == variable or bindings.get(other) == earlier.get(other)
-        }
+  known = listing.get(@node) else panic("a node comes after its sources")
+  known.filter_map(meaning => @pattern.take_apart(meaning))
+}
+
+fn with_each(all: [Bindings], additions: [Bindings]) -> List<Bindings> {
+  claim every bindings in result {
+    any earlier in all {
+      any added in additions {
+        every name: Text { bindings.has(name) == (earlier.has(name) or added.has(name)) }
       }
     }
   }
 
-  all.flat_map(earlier => candidates.map(meaning => {
-    var bindings = earlier
-    bindings[variable] = meaning
-    bindings
-  }))
+  claim every wanted: Bindings {
+    if all.any(earlier => includes(wanted, earlier))
+        and additions.any(added => includes(wanted, added)) {
+      any bindings in result { includes(wanted, bindings) }
+    }
+  }
+
+  all.flat_map(earlier => additions.map(added => combined(earlier, added)))
+}
+
+fn combined(earlier: Bindings, added: Bindings) -> Bindings {
+  claim every name: Text { result.get(name) == (added.get(name) else earlier.get(name)) }
+
+  var bindings = earlier
+  for name, meaning in added { bindings[name] = meaning }
+  bindings
 }
 
 // Follows one meaning down from the tops, so it doesn't matter how many others they have.
@@ -280,7 +311,6 @@ fn Search.finds(edit self, node: Size, meaning: Meaning) -> Bool {
   for way in forest.nodes[node] {
     bindings = way.pattern.take_apart(meaning) else continue
     if @finds_all(way, bindings) {
-      prove way.gives(bindings, meaning)
       prove every listing: Listing {
         if forest.is_complete(listing) and listing.get(node) is some(found) {
           way.is_covered(listing, found) and way.draws_from(listing, bindings)
@@ -297,17 +327,18 @@ fn Search.finds(edit self, node: Size, meaning: Meaning) -> Bool {
 }
 
 fn Search.finds_all(edit self, way: Way, bindings: Bindings) -> Bool {
-  require bindings.all((variable, _) => way.sources.has(variable))
   claim identical(@forest, old @forest)
   claim if result {
-    every variable, source in way.sources {
-      bindings.get(variable) is some(inner) and @forest.means(source, inner)
+    every source in way.sources {
+      any inner: Meaning {
+        source.pattern.gives(bindings, inner) and @forest.means(source.node, inner)
+      }
     }
   }
 
-  for variable, source in way.sources {
-    inner = bindings.get(variable) else panic("a source's variable is in the pattern")
-    if not @finds(source, inner) { return false }
+  for source in way.sources {
+    inner = source.pattern.fill(bindings) else panic("a source's pattern has no role twice")
+    if not @finds(source.node, inner) { return false }
   }
 
   true

@@ -34,11 +34,26 @@ pub spec fn Pattern.uses(self, name: Str) -> Bool {
   (@core is :variable(own) and own == name) or any role in @roles { role.1.uses(name) }
 }
 
-// Whether each of the pattern's variables has a value.
-pub fn Pattern.is_bound_by<T>(self, values: Map<Text, T>) -> Bool {
-  claim result == every name: Text {
-    if @uses(name) { values.has(name) }
+pub fn Pattern.has_variable(self, name: Str) -> Bool {
+  claim result == @uses(name)
+
+  if @core is :variable(own) and own == name { return true }
+  for (_, inner) in @roles {
+    if inner.has_variable(name) { return true }
   }
+
+  false
+}
+
+pub spec fn Pattern.has_values_in(self, bindings: Bindings) -> Bool {
+  every name: Text {
+    if @uses(name) { bindings.has(name) }
+  }
+}
+
+// Whether each of the pattern's variables has a value.
+fn Pattern.is_bound_by(self, values: Bindings) -> Bool {
+  claim result == @has_values_in(values)
 
   if @core is :variable(name) and not values.has(name) { return false }
   for (_, inner) in @roles {
@@ -150,7 +165,9 @@ pub fn Pattern.fill_bound(self, bindings: Bindings) -> Meaning? {
 
 // Undoes `fill`. There's at most one set of bindings that gives the meaning.
 pub fn Pattern.take_apart(self, meaning: Meaning) -> Bindings? {
-  claim if result is some(found) { @gives(found, meaning) }
+  claim never panics except ["deep recursion", "deep values"]
+  claim terminates
+  claim if result is some(found) { @gives(found, meaning) and @has_values_in(found) }
   claim every all: Bindings {
     @gives(all, meaning) == (result is some(found) and includes(all, found))
   }
@@ -160,6 +177,10 @@ pub fn Pattern.take_apart(self, meaning: Meaning) -> Bindings? {
 }
 
 fn Pattern.bind(self, take meaning: Meaning, edit bindings: Bindings) -> Bool {
+  claim never panics except ["deep recursion", "deep values"]
+  claim terminates
+  claim every name, _ in old bindings { bindings.has(name) }
+  claim if result { @has_values_in(bindings) }
   claim every all: Bindings {
     (result and includes(all, bindings))
       == (includes(all, old bindings) and @gives(all, old meaning))
@@ -170,6 +191,9 @@ fn Pattern.bind(self, take meaning: Meaning, edit bindings: Bindings) -> Bool {
       (includes(all, bindings) and @gives_from(index, all, meaning.concept, meaning.roles))
         == (includes(all, old bindings) and @gives(all, old meaning))
     }
+
+    invariant every known, _ in old bindings { bindings.has(known) }
+    invariant every done in 0..index { @roles[done].1.has_values_in(bindings) }
 
     filler = meaning.remove_role(name) else return false
     if not inner.bind(filler, edit bindings) { return false }
@@ -211,11 +235,13 @@ pub proof fn taking_apart_undoes_filling(pattern: Pattern, bindings: Bindings) {
   }
 }
 
-pub proof fn more_bindings_give_the_same(pattern: Pattern) {
+pub proof fn unused_bindings_change_nothing(pattern: Pattern) {
   claim every fewer: Bindings {
     every more: Bindings {
       every meaning: Meaning {
-        if includes(more, fewer) and pattern.gives(fewer, meaning) { pattern.gives(more, meaning) }
+        if includes(more, fewer) and pattern.has_values_in(fewer) {
+          pattern.gives(more, meaning) == pattern.gives(fewer, meaning)
+        }
       }
     }
   } by {
@@ -231,8 +257,9 @@ proof fn the_rest_gives_the_same(
   concept: Str,
   roles: [Role],
 ) {
-  claim if includes(more, fewer) and pattern.gives_from(first, fewer, concept, roles) {
+  claim if includes(more, fewer) and pattern.has_values_in(fewer) {
     pattern.gives_from(first, more, concept, roles)
+      == pattern.gives_from(first, fewer, concept, roles)
   }
 
   if 0 <= first < pattern.roles.size {

@@ -1,7 +1,7 @@
 // Runs the grammar backward, from words to every meaning that they can have.
 import ./charts { Build, Chart, Span }
 import ./features { Features }
-import ./forests { Forest, Way }
+import ./forests { Forest, Source, Way }
 import ./grammars { Grammar }
 import ./meanings { Meaning }
 import ./patterns { Bindings, Pattern }
@@ -21,7 +21,7 @@ type Parse {
 }
 
 // A rule partway through its parts. It has an outline and a node for each part's variable.
-type Attempt { agreement: Agreement, outlines: Bindings = Map(), sources: Map<Text, Size> = Map() }
+type Attempt { agreement: Agreement, outlines: Bindings = Map(), sources: List<Source> = [] }
 
 // Returns each meaning once, in alphabetical order.
 pub fn of_text(grammar: Grammar, text: Str) -> List<Meaning> {
@@ -111,7 +111,7 @@ fn Parse.attempts_at(edit self, rule: Rule, build: Build) -> List<Attempt> {
     for settled in rule.settle(attempt.agreement) {
       var next = Attempt { ..attempt, agreement: settled.agreement }
       for variable, value in settled.bindings {
-        way = Way { pattern: Pattern { core: :concept(value.concept) }, sources: Map() }
+        way = Way { pattern: Pattern { core: :concept(value.concept) }, sources: [] }
         next.bind(variable, value, @forest.add([way]))
       }
 
@@ -133,5 +133,5 @@ fn Attempt.with_part(self, part: Part, kind: Kind, node: Size) -> Attempt? {
 
 fn Attempt.bind(edit self, variable: Str, outline: Meaning, node: Size) {
   @outlines[variable] = outline
-  @sources[variable] = node
+  @sources.push(Source(node, variable))
 }
