@@ -5,9 +5,12 @@ import ./grammars { Grammar, sentence }
 // A phrase that covers the words from `start` up to `end`.
 pub data Span { category: Text, start: Size, end: Size }
 
-// One way to build a span. `rule` is a position in the grammar, and has a span for each of its
+// The span of one of a rule's parts. `item` is that part's position among the rule's items.
+pub data Piece { item: Size, span: Span }
+
+// One way to build a span. `rule` is a position in the grammar, and has a piece for each of its
 // parts.
-pub data Build { rule: Size, parts: List<Span> }
+pub data Build { rule: Size, pieces: List<Piece> = [] }
 
 pub type Chart {
   word_count: Size,
@@ -22,13 +25,13 @@ pub fn Chart.new(grammar: Grammar, keys: [Text]) -> Chart {
   var chart = Chart { word_count: keys.size }
   for start in reverse 0..keys.size {
     for rule in grammar.rules_starting_with_word(keys[start]) {
-      chart.complete(grammar, keys, Progress { rule, start, end: start, items_done: 0, parts: [] })
+      chart.complete(grammar, keys, Progress { build: Build { rule }, start, end: start, items_done: 0 })
     }
 
     while chart.untried.pop() is some(first) {
       for rule in grammar.rules_starting_with_category(first.category) {
-        progress = Progress { rule, start, end: first.end, items_done: 1, parts: [first] }
-        chart.complete(grammar, keys, progress)
+        build = Build { rule, pieces: [Piece { item: 0, span: first }] }
+        chart.complete(grammar, keys, Progress { build, start, end: first.end, items_done: 1 })
       }
     }
   }
@@ -37,7 +40,7 @@ pub fn Chart.new(grammar: Grammar, keys: [Text]) -> Chart {
 }
 
 // A rule whose first few items cover the words from `start` up to `end`.
-type Progress { rule: Size, start: Size, end: Size, items_done: Size, parts: List<Span> }
+type Progress { build: Build, start: Size, end: Size, items_done: Size }
 
 fn Progress.past(self, end: Size) -> Progress {
   Progress { ..self, end, items_done: @items_done + 1 }
@@ -45,11 +48,11 @@ fn Progress.past(self, end: Size) -> Progress {
 
 // Adds a build for each way that the rest of the rule fits.
 fn Chart.complete(edit self, grammar: Grammar, keys: [Text], take progress: Progress) {
-  rule = grammar.rules[progress.rule]
+  rule = grammar.rules[progress.build.rule]
   at = progress.end
   item = rule.items.get(progress.items_done) else {
     span = Span { category: rule.category, start: progress.start, end: at }
-    return @add(span, Build { rule: progress.rule, parts: progress.parts })
+    return @add(span, progress.build)
   }
 
   match item {
@@ -58,7 +61,8 @@ fn Chart.complete(edit self, grammar: Grammar, keys: [Text], take progress: Prog
     }
     :part(part) => for end in copy (@ends.get((at, copy part.category)) else []) {
       var next = progress.past(end)
-      next.parts.push(Span { category: part.category, start: at, end })
+      span = Span { category: part.category, start: at, end }
+      next.build.pieces.push(Piece { item: progress.items_done, span })
       @complete(grammar, keys, next)
     }
   }
@@ -93,7 +97,7 @@ pub fn Chart.spans_within(self, top: Span) -> List<Span> {
 fn Chart.collect(self, span: Span, edit spans: Set<Span>) {
   if spans.has(span) { return }
   for build in @builds_of(span) {
-    for part in build.parts { @collect(part, edit spans) }
+    for piece in build.pieces { @collect(piece.span, edit spans) }
   }
 
   spans.add(span)

@@ -1,10 +1,10 @@
 // Explains a reply that has the shape of a sentence, but whose features don't agree. It goes
 // through the chart as reading does, but notes each disagreement and carries on.
-import ./charts { Build, Chart, Span }
+import ./charts { Build, Chart, Piece, Span }
 import ./entries
 import ./features { Choice, Features, choice_of, common_values }
 import ./grammars { Grammar }
-import ./rules { Agreement, Part, Rule }
+import ./rules { Agreement, Rule }
 
 // A phrase on one side of a clash. A rule with just one part adds no word, so the quoted words
 // don't show it. `lines` has each such rule that left them with fewer values, innermost first.
@@ -54,9 +54,8 @@ fn fits_at(grammar: Grammar, builds: [Build], smaller: Map<Span, Fits>) -> Fits 
     rule = grammar.rules[build.rule]
     needs = rule.slots.map(choice => Need { choice, line: rule.line })
     var trials: List<Trial> = [Trial { needs }]
-    for index, part in rule.parts() {
-      span = build.parts[index]
-      trials = best_continuations(trials, rule, part, span, fits_of(smaller, span))
+    for piece in build.pieces {
+      trials = best_continuations(trials, rule, piece, fits_of(smaller, piece.span))
     }
 
     for trial in trials {
@@ -71,21 +70,15 @@ fn fits_at(grammar: Grammar, builds: [Build], smaller: Map<Span, Fits>) -> Fits 
 
 // Of the trials that leave the slots alike, only one with the fewest clashes is worth going on
 // with.
-fn best_continuations(
-  trials: [Trial],
-  rule: Rule,
-  part: Part,
-  span: Span,
-  fits: Fits,
-) -> List<Trial> {
+fn best_continuations(trials: [Trial], rule: Rule, piece: Piece, fits: Fits) -> List<Trial> {
   var best = Map<Agreement, Trial>()
   for trial in trials {
     for features, inner in fits {
       var next = copy trial
       next.fit.clashes.extend(inner.clashes)
-      for slot in part.slots {
+      for slot in rule.part_at(piece.item).slots {
         edit need = next.needs[slot]
-        quote = Quote { span, lines: inner.lines_for(need.choice.feature) }
+        quote = Quote { span: piece.span, lines: inner.lines_for(need.choice.feature) }
         if need.meet(quote, features) is some(clash) { next.fit.clashes.push(clash) }
       }
 

@@ -51,8 +51,3 @@ pub fn Meaning.remove_role(edit self, name: Str) -> Meaning? {
   at = try @roles.find_where(role => role.name == name)
   @roles.remove(at).filler
 }
-
-// Keeps only which roles are filled, which is all that decides whether another can be added.
-pub fn Meaning.outline(self) -> Meaning {
-  Meaning { concept: "", roles: @roles.map(role => Role { name: role.name, filler: Meaning("") }) }
-}

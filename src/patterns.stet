@@ -30,6 +30,12 @@ pub fn Pattern.add_roles_to(self, edit names: Set<Text>) {
   }
 }
 
+// Whether the pattern adds one of these roles to the variable's meaning.
+pub fn Pattern.adds_any(self, variable: Str, names: [Text]) -> Bool {
+  is_core = @core is :variable(own) and own == variable
+  @roles.any(((name, inner)) => (is_core and names.has(name)) or inner.adds_any(variable, names))
+}
+
 pub spec fn Pattern.uses(self, name: Str) -> Bool {
   (@core is :variable(own) and own == name) or any role in @roles { role.1.uses(name) }
 }

@@ -84,13 +84,11 @@ fn Planner.whole_plan(edit self, rule: Rule, bindings: Bindings, allowed: [Choic
   for index, item in rule.items {
     :part(part) = item else continue
     offer = offers.get(index) else panic("each part has an offer")
-    finished = part.slots.filter(slot => not is_used_after(rule, index, slot))
+    finished = rule.slots_finished_at(index)
     var steps = Steps { allowed: offer.allowed }
     for before in plan.ends {
       for features in offer.choices {
         var after = part.agree(copy before, features) else continue
-
-        // Otherwise a rule with many parts would have an agreement for each mix of their features.
         for slot in finished { after[slot] = start[slot] }
         steps.next[(copy before, copy features)] = after
       }
@@ -125,10 +123,6 @@ fn Planner.offers_for(
   }
 
   offers
-}
-
-fn is_used_after(rule: Rule, index: Size, slot: Size) -> Bool {
-  rule.phrase_slots.has(slot) or rule.has_slot_from(index + 1, slot)
 }
 
 pub fn goal_for(part: Part, bindings: Bindings) -> Goal {

@@ -1,27 +1,33 @@
 // Runs the grammar backward, from words to every meaning that they can have.
-import ./charts { Build, Chart, Span }
+import ./charts { Build, Chart, Piece, Span }
 import ./features { Features }
 import ./forests { Forest, Source, Way }
 import ./grammars { Grammar }
 import ./meanings { Meaning }
-import ./patterns { Bindings, Pattern }
+import ./patterns { Pattern }
 import ./rules { Agreement, Part, Rule }
 import ./words
 
 // All that decides whether a rule can use a phrase. Phrases that are alike in this share one node
 // of the forest, however many meanings they have between them.
-type Kind { features: Features, outline: Meaning? }
+type Kind { features: Features, filled_roles: List<Text> }
 
 type NodesByKind = Map<Kind, Size>
 
 type Parse {
   forest: Forest = Forest(),
   nodes_by_span: Map<Span, NodesByKind> = Map(),
+  unions: Map<List<Size>, Size> = Map(),
+  value_nodes: Map<List<Text>, Size> = Map(),
   sentences: List<Size> = [],  // the nodes for the whole text
 }
 
-// A rule partway through its parts. It has an outline and a node for each part's variable.
-type Attempt { agreement: Agreement, outlines: Bindings = Map(), sources: List<Source> = [] }
+// All that a rule's first few parts decide about the rest. `core_roles` are those that are filled
+// in the part at the core of the rule's meaning.
+type State { agreement: Agreement, core_roles: List<Text> = [] }
+
+// A rule partway through its parts, with sources for the variables that they've given values to.
+type Attempt { state: State, sources: List<Source> = [] }
 
 // Returns each meaning once, in alphabetical order.
 pub fn of_text(grammar: Grammar, text: Str) -> List<Meaning> {
@@ -73,65 +79,134 @@ fn Parse.nodes_of(self, span: Span) -> read NodesByKind {
   @nodes_by_span.get(span) else panic("a span comes after its parts")
 }
 
+fn Parse.add_node(edit self, take ways: List<Way>) -> Size {
+  // allow(slow-guard): it looks at each way just once.
+  @forest.add(ways)
+}
+
 fn Parse.add_span(edit self, grammar: Grammar, span: Span, builds: [Build]) {
   var ways_by_kind = Map<Kind, List<Way>>()
   for build in builds {
     rule = grammar.rules[build.rule]
-    for attempt in @attempts_at(rule, build) {
-      var kind = Kind { features: rule.phrase_features(attempt.agreement), outline: none }
-      var ways = List<Way>()
-      if rule.meaning is some(pattern) {
-        kind.outline = (pattern.fill(attempt.outlines) else continue).outline()
-        ways.push(Way { pattern, sources: attempt.sources })
-      }
-
-      ways_by_kind.get_or_insert(kind, []).append(ways)
+    for attempt in take @settled(rule, @attempts_at(rule, build)) {
+      edit ways = ways_by_kind.get_or_insert(attempt.state.kind(rule), [])
+      if rule.meaning is some(pattern) { ways.push(Way { pattern, sources: attempt.sources }) }
     }
   }
 
   var nodes = Map<Kind, Size>()
-
-  // allow(slow-guard): it looks at each way just once.
-  for kind, ways in ways_by_kind { nodes[kind] = @forest.add(ways) }
+  for (kind, ways) in take ways_by_kind.into_list() { nodes[kind] = @add_node(ways) }
   @nodes_by_span[span] = nodes
 }
 
-// Lists the ways that a build's parts can agree, with all of the meaning's variables bound.
+fn State.kind(self, rule: Rule) -> Kind {
+  added = rule.meaning?.roles.map(role => copy role.0) else []
+  Kind { features: rule.phrase_features(@agreement), filled_roles: (@core_roles + added).sorted() }
+}
+
+// Lists the ways that a build's parts can agree, and fill no role twice.
 fn Parse.attempts_at(edit self, rule: Rule, build: Build) -> List<Attempt> {
-  var attempts: List<Attempt> = [Attempt { agreement: rule.slots }]
-  for index, part in rule.parts() {
-    nodes = @nodes_of(build.parts[index])
-    attempts = attempts.flat_map(attempt => {
-      nodes.filter_map((kind, node) => attempt.with_part(part, kind, node))
-    })
+  var attempts: List<Attempt> = [Attempt { state: State { agreement: rule.slots } }]
+  for piece in build.pieces { attempts = @continued(@merged(attempts), rule, piece) }
+  attempts
+}
+
+// Leaves one attempt for each state, or their number would multiply with each part. Where there are
+// several, their variables are bundled as the roles of a new node's meanings.
+fn Parse.merged(edit self, take attempts: List<Attempt>) -> List<Attempt> {
+  if attempts.size <= 1 { return attempts }
+  attempts.group_by(attempt => copy attempt.state).map((state, alike) => {
+    if alike is [only] { return copy only }
+    variables = alike[0].sources.flat_map(source => source.pattern.variables())
+    roles = variables.map(name => (copy name, Pattern { core: :variable(name) }))
+    pattern = Pattern { core: :concept(""), roles }
+    node = @add_node(alike.map(attempt => Way { pattern, sources: attempt.sources }))
+    Attempt { state, sources: [Source { node, pattern }] }
+  })
+}
+
+fn Parse.continued(edit self, attempts: [Attempt], rule: Rule, piece: Piece) -> List<Attempt> {
+  part = rule.part_at(piece.item)
+  var nodes_by_view = Map<Kind, List<Size>>()
+  for kind, node in @nodes_of(piece.span) {
+    nodes_by_view.get_or_insert(kind.seen_by(rule, part) else continue, []).push(node)
   }
 
-  var finished = List<Attempt>()
-  for attempt in attempts {
-    for settled in rule.settle(attempt.agreement) {
-      var next = Attempt { ..attempt, agreement: settled.agreement }
-      for variable, value in settled.bindings {
-        way = Way { pattern: Pattern { core: :concept(value.concept) }, sources: [] }
-        next.bind(variable, value, @forest.add([way]))
+  finished = rule.slots_finished_at(piece.item)
+  var longer = List<Attempt>()
+  for view, nodes in nodes_by_view {
+    for attempt in attempts {
+      var agreement = part.agree(attempt.state.agreement, view.features) else continue
+      var sources = attempt.sources
+      if part.variable is some(variable) { sources.push(Source(@union_of(nodes), variable)) }
+      for slot in finished {
+        values = replace(edit agreement[slot].values, [])
+        variable = variable_in_meaning(rule, slot) else continue
+        sources.push(Source(@node_of_values(values), variable))
       }
 
-      finished.push(next)
+      core_roles = attempt.state.core_roles + view.filled_roles
+      longer.push(Attempt { state: State { agreement, core_roles }, sources })
     }
   }
 
-  finished
+  longer
 }
 
-fn Attempt.with_part(self, part: Part, kind: Kind, node: Size) -> Attempt? {
-  var next = Attempt { ..self, agreement: try part.agree(@agreement, kind.features) }
-  if part.variable is some(variable) {
-    next.bind(variable, kind.outline else panic("a part with a variable has a meaning"), node)
+// Leaves out all that makes no difference to this part. Returns none if the rule would fill one of
+// its roles again.
+fn Kind.seen_by(self, rule: Rule, part: Part) -> Kind? {
+  var filled_roles = List<Text>()
+  if part.variable is some(variable) and rule.meaning is some(pattern) {
+    if pattern.adds_any(variable, @filled_roles) { return none }
+    if pattern.core is :variable(core) and core == variable { filled_roles = @filled_roles }
   }
 
-  next
+  features =
+    @features.filter(choice => part.slots.any(slot => rule.slots[slot].feature == choice.feature))
+  Kind { features, filled_roles }
 }
 
-fn Attempt.bind(edit self, variable: Str, outline: Meaning, node: Size) {
-  @outlines[variable] = outline
-  @sources.push(Source(node, variable))
+// A feature that goes into the meaning has just one value there, so the phrase has to carry that
+// one. This splits the attempts by each such value that the parts have left open.
+fn Parse.settled(edit self, rule: Rule, take attempts: List<Attempt>) -> List<Attempt> {
+  for slot in rule.phrase_slots {
+    variable = variable_in_meaning(rule, slot) else continue
+    attempts = attempts.flat_map(attempt => attempt.state.agreement[slot].values.map(value => {
+      var next = attempt
+      next.state.agreement[slot].values = [value]
+      next.sources.push(Source(@node_of_values([value]), variable))
+      next
+    }))
+  }
+
+  attempts
+}
+
+fn variable_in_meaning(rule: Rule, slot: Size) -> Text? {
+  pattern = try rule.meaning
+  for variable, own in rule.slots_by_variable {
+    if own == slot and pattern.has_variable(variable) { return variable }
+  }
+
+  none
+}
+
+// Each value is a meaning of the node. That's why a word that's "two or many" has two readings.
+fn Parse.node_of_values(edit self, values: List<Text>) -> Size {
+  if @value_nodes.get(values) is some(known) { return known }
+  names = values.map(value => Pattern { core: :concept(value) })
+  node = @add_node(names.map(pattern => Way { pattern, sources: [] }))
+  @value_nodes[values] = node
+  node
+}
+
+// Returns a node that has the meanings of all of these.
+fn Parse.union_of(edit self, nodes: List<Size>) -> Size {
+  if nodes is [only] { return only }
+  if @unions.get(nodes) is some(known) { return known }
+  sources = nodes.map(member => Source(member, "?any"))
+  node = @add_node(sources.map(source => Way { pattern: source.pattern, sources: [source] }))
+  @unions[nodes] = node
+  node
 }

@@ -1,7 +1,6 @@
 // One rule of a grammar. A word is a rule too, whose only item is its spelling.
 import ./features { Choice, Features }
-import ./meanings { Meaning }
-import ./patterns { Bindings, Pattern }
+import ./patterns { Pattern }
 
 // Quoted text, which may be several words. It's printed as `text`, and matched by `keys`.
 pub data Spelling { text: Text, keys: List<Text> } where not keys.is_empty()
@@ -28,12 +27,23 @@ pub fn Rule.parts(self) -> List<Part> {
   @items.filter_map(item => if item is :part(part) { copy part } else { none })
 }
 
+pub fn Rule.part_at(self, item: Size) -> read Part {
+  :part(part) = @items[item] else panic("the item is a part")
+  part
+}
+
 // An entry has nothing but quoted words, whether it was written as a word or as a rule.
 pub fn Rule.is_entry(self) -> Bool { @items.all(item => item is :spelling(_)) }
 
 // Whether any of the items from position `first` on has the slot.
 pub fn Rule.has_slot_from(self, first: Size, slot: Size) -> Bool {
   @items[first..].any(item => item is :part(part) and part.slots.has(slot))
+}
+
+// The slots of the part at this position that no later part has, and that the phrase doesn't carry.
+// Unless their values are forgotten, a rule with many parts has an agreement for each mix of them.
+pub fn Rule.slots_finished_at(self, item: Size) -> List<Size> {
+  @part_at(item).slots.filter(slot => not (@phrase_slots.has(slot) or @has_slot_from(item + 1, slot)))
 }
 
 // The number of ways to give one value to each variable that the phrase carries.
@@ -85,24 +95,4 @@ pub fn Rule.start_within(self, allowed: [Choice]) -> Agreement? {
 
 pub fn Rule.phrase_features(self, agreement: [Choice]) -> Features {
   @phrase_slots.map(slot => copy agreement[slot])
-}
-
-// An agreement in which each feature that goes into the meaning has one value, and is bound to it.
-pub data Settled { agreement: Agreement, bindings: Bindings }
-
-// A meaning has just one value for a feature, so this lists each combination of the values that the
-// parts have left open. That's why a word that's "two or many" has two readings.
-pub fn Rule.settle(self, agreement: Agreement) -> List<Settled> {
-  var all: List<Settled> = [Settled { agreement, bindings: Map() }]
-  for variable in @meaning?.variables() else [] {
-    slot = @slots_by_variable.get(variable) else continue
-    all = all.flat_map(earlier => agreement[slot].values.map(value => {
-      var settled = earlier
-      settled.agreement[slot].values = [value]
-      settled.bindings[variable] = Meaning(value)
-      settled
-    }))
-  }
-
-  all
 }
