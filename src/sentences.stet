@@ -103,12 +103,15 @@ fn Maker.drafts_for(edit self, rule: Rule, bindings: Bindings, plan: Plan) -> Li
         wanted = Set.of(steps.next.map((before, _) => copy before.1)).keys()
         request = Request { goal: goal_for(part, bindings), allowed: steps.allowed }
         candidates = @phrases_for(request, wanted)
-        drafts = drafts.flat_map(draft => candidates.filter_map(phrase => {
+        longer = drafts.flat_map(draft => candidates.filter_map(phrase => {
           Draft {
             agreement: try steps.next.get((copy draft.agreement, copy phrase.features)),
             pieces: draft.pieces + [copy phrase.text],
           }
         }))
+
+        // A word with several entries would otherwise multiply the drafts each time that it's used.
+        drafts = Set.of(longer).keys()
       }
     }
   }
