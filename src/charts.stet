@@ -8,13 +8,19 @@ pub data Span { category: Text, start: Size, end: Size }
 // The span of one of a rule's parts. `item` is that part's position among the rule's items.
 pub data Piece { item: Size, span: Span }
 
-// One way to build a span. `rule` is a position in the grammar, and has a piece for each of its
+// A rule's first few items, covering the words from `start` up to `end`. All the ways to go on from
+// there share it, or a long rule would have a build for each way to divide its words among its
 // parts.
-pub data Build { rule: Size, pieces: List<Piece> = [] }
+pub data Opening { rule: Size, start: Size, end: Size, items_done: Size }
+
+// One way to build a span or an opening. `rule` is a position in the grammar. There's a piece for
+// each of its parts, apart from any that are in a shorter opening.
+pub data Build { rule: Size, opening: Opening? = none, pieces: List<Piece> = [] }
 
 pub type Chart {
   word_count: Size,
   builds: Map<Span, List<Build>> = Map(),
+  opening_builds: Map<Opening, List<Build>> = Map(),
   ends: Map<(Size, Text), List<Size>> = Map(),  // by a span's start and category
   untried: List<Span> = [],  // Spans that haven't yet been tried as the first part of a rule.
 }
@@ -25,7 +31,12 @@ pub fn Chart.new(grammar: Grammar, keys: [Text]) -> Chart {
   var chart = Chart { word_count: keys.size }
   for start in reverse 0..keys.size {
     for rule in grammar.rules_starting_with_word(keys[start]) {
-      chart.complete(grammar, keys, Progress { build: Build { rule }, start, end: start, items_done: 0 })
+      chart.complete(grammar, keys, Progress {
+        build: Build { rule },
+        start,
+        end: start,
+        items_done: 0,
+      })
     }
 
     while chart.untried.pop() is some(first) {
@@ -59,13 +70,34 @@ fn Chart.complete(edit self, grammar: Grammar, keys: [Text], take progress: Prog
     :spelling(spelling) => if keys[at..].first_items(spelling.keys.size) == spelling.keys {
       @complete(grammar, keys, progress.past(at + spelling.keys.size))
     }
-    :part(part) => for end in copy (@ends.get((at, copy part.category)) else []) {
-      var next = progress.past(end)
-      span = Span { category: part.category, start: at, end }
-      next.build.pieces.push(Piece { item: progress.items_done, span })
-      @complete(grammar, keys, next)
+    :part(part) => {
+      ends = copy (@ends.get((at, copy part.category)) else return)
+      if not @share(edit progress) { return }
+      for end in ends {
+        var next = progress.past(end)
+        span = Span { category: part.category, start: at, end }
+        next.build.pieces.push(Piece { item: progress.items_done, span })
+        @complete(grammar, keys, next)
+      }
     }
   }
+}
+
+// Makes an opening of the items so far, if they have several parts. Returns false if that opening
+// has already been completed.
+fn Chart.share(edit self, edit progress: Progress) -> Bool {
+  if progress.build.opening is none and progress.build.pieces.size < 2 { return true }
+  rule = progress.build.rule
+  opening = Opening {
+    rule,
+    start: progress.start,
+    end: progress.end,
+    items_done: progress.items_done,
+  }
+
+  edit builds = @opening_builds.get_or_insert(opening, [])
+  builds.push(replace(edit progress.build, Build { rule, opening }))
+  builds.size == 1
 }
 
 fn Chart.add(edit self, span: Span, take build: Build) {
@@ -87,18 +119,31 @@ pub fn Chart.builds_of(self, span: Span) -> [Build] {
   @builds.get(span) else panic("every span comes from the chart")
 }
 
-// Lists `top` and all the spans that it's built from, each after its own parts.
-pub fn Chart.spans_within(self, top: Span) -> List<Span> {
-  var spans = Set<Span>()
-  @collect(top, edit spans)
-  spans.keys()
+pub fn Chart.builds_of_opening(self, opening: Opening) -> [Build] {
+  @opening_builds.get(opening) else panic("every opening comes from the chart")
 }
 
-fn Chart.collect(self, span: Span, edit spans: Set<Span>) {
-  if spans.has(span) { return }
-  for build in @builds_of(span) {
-    for piece in build.pieces { @collect(piece.span, edit spans) }
-  }
+type Walk { spans: Set<Span> = Set(), openings: Set<Opening> = Set() }
 
-  spans.add(span)
+// Lists `top` and all the spans that it's built from, each after its own parts.
+pub fn Chart.spans_within(self, top: Span) -> List<Span> {
+  var walk = Walk {}
+  @collect(top, edit walk)
+  walk.spans.keys()
+}
+
+fn Chart.collect(self, span: Span, edit walk: Walk) {
+  if walk.spans.has(span) { return }
+  @collect_parts(@builds_of(span), edit walk)
+  walk.spans.add(span)
+}
+
+fn Chart.collect_parts(self, builds: [Build], edit walk: Walk) {
+  for build in builds {
+    if build.opening is some(opening) and walk.openings.add(opening) {
+      @collect_parts(@builds_of_opening(opening), edit walk)
+    }
+
+    for piece in build.pieces { @collect(piece.span, edit walk) }
+  }
 }

@@ -1,6 +1,6 @@
 // Explains a reply that has the shape of a sentence, but whose features don't agree. It goes
 // through the chart as reading does, but notes each disagreement and carries on.
-import ./charts { Build, Chart, Piece, Span }
+import ./charts { Build, Chart, Opening, Piece, Span }
 import ./entries
 import ./features { Choice, Features, choice_of, common_values }
 import ./grammars { Grammar }
@@ -29,36 +29,41 @@ type Fits = Map<Features, Fit>
 // A rule partway through its parts, with a need for each of its slots.
 type Trial { needs: List<Need>, fit: Fit = Fit {} }
 
+type Fitter {
+  grammar: read Grammar,
+  chart: read Chart,
+  fits_by_span: Map<Span, Fits> = Map(),
+  trials_by_opening: Map<Opening, List<Trial>> = Map(),
+}
+
 // Returns the clashes in the sentence that fits the words with the fewest. It's empty if no
 // sentence has their shape, or if one fits without any.
 pub fn fewest(grammar: Grammar, keys: [Text]) -> List<Clash> {
   chart = Chart(grammar, keys)
   top = chart.whole_sentence() else return []
-  var fits = Map<Span, Fits>()
-  for span in chart.spans_within(top) { fits[span] = fits_at(grammar, chart.builds_of(span), fits) }
+  var fitter = Fitter { grammar, chart }
+  for span in chart.spans_within(top) { fitter.fits_by_span[span] = fitter.fits_at(span) }
 
-  options = fits_of(fits, top).map((_, fit) => copy fit.clashes)
+  options = fitter.fits_of(top).map((_, fit) => copy fit.clashes)
   options.min_by(clashes => clashes.size) else panic("every span fits somehow")
 }
 
-fn fits_of(fits: Map<Span, Fits>, span: Span) -> read Fits {
-  fits.get(span) else panic("a span comes after its parts")
+fn Fitter.fits_of(self, span: Span) -> read Fits {
+  @fits_by_span.get(span) else panic("a span comes after its parts")
 }
 
-fn fits_at(grammar: Grammar, builds: [Build], smaller: Map<Span, Fits>) -> Fits {
+fn Fitter.fits_at(edit self, span: Span) -> Fits {
+  grammar = @grammar
+  chart = @chart
+  builds = chart.builds_of(span)
+
   // A span's builds all have its words and its category.
   own_entries = builds.map(build => build.rule).filter(index => grammar.rules[index].is_entry())
   joined = entries.joined_features(grammar, own_entries)
   var best = Map<Features, Fit>()
   for build in builds {
     rule = grammar.rules[build.rule]
-    needs = rule.slots.map(choice => Need { choice, line: rule.line })
-    var trials: List<Trial> = [Trial { needs }]
-    for piece in build.pieces {
-      trials = best_continuations(trials, rule, piece, fits_of(smaller, piece.span))
-    }
-
-    for trial in trials {
+    for trial in @trials_at(rule, build) {
       features = joined.get(build.rule) else rule.phrase_features(trial.agreement())
       edit kept = best.get_or_insert(features, trial.fit)
       if trial.fit.clashes.size < kept.clashes.size { kept = trial.fit }
@@ -66,6 +71,39 @@ fn fits_at(grammar: Grammar, builds: [Build], smaller: Map<Span, Fits>) -> Fits 
   }
 
   best
+}
+
+fn Fitter.trials_at(edit self, rule: Rule, build: Build) -> List<Trial> {
+  var trials: List<Trial> = match build.opening {
+    some(opening) => @trials_within(rule, opening)
+    none => [Trial { needs: rule.slots.map(choice => Need { choice, line: rule.line }) }]
+  }
+
+  for piece in build.pieces {
+    trials = best_continuations(trials, rule, piece, @fits_of(piece.span))
+  }
+
+  trials
+}
+
+// Keeps the first trial with the fewest clashes, of those that are alike in the slots that still
+// matter.
+fn Fitter.trials_within(edit self, rule: Rule, opening: Opening) -> List<Trial> {
+  if @trials_by_opening.get(opening) is some(known) { return known }
+  chart = @chart
+  all = chart.builds_of_opening(opening).flat_map(build => @trials_at(rule, build))
+  unfinished = List
+    .filled_by(rule.slots.size, slot => slot)
+    .filter(slot => rule.needs_slot_from(opening.items_done, slot))
+  var best = Map<Features, Size>()
+  for at, trial in all {
+    edit kept = best.get_or_insert(unfinished.map(slot => copy trial.needs[slot].choice), at)
+    if trial.fit.clashes.size < all[kept].fit.clashes.size { kept = at }
+  }
+
+  trials = best.values().sorted().map(at => copy all[at])
+  @trials_by_opening[opening] = trials
+  trials
 }
 
 // Of the trials that leave the slots alike, only one with the fewest clashes is worth going on

@@ -1,5 +1,5 @@
 // Runs the grammar backward, from words to every meaning that they can have.
-import ./charts { Build, Chart, Piece, Span }
+import ./charts { Build, Chart, Opening, Piece, Span }
 import ./features { Features }
 import ./forests { Forest, Source, Way }
 import ./grammars { Grammar }
@@ -17,6 +17,7 @@ type NodesByKind = Map<Kind, Size>
 type Parse {
   forest: Forest = Forest(),
   nodes_by_span: Map<Span, NodesByKind> = Map(),
+  attempts_by_opening: Map<Opening, List<Attempt>> = Map(),
   unions: Map<List<Size>, Size> = Map(),
   value_nodes: Map<List<Text>, Size> = Map(),
   sentences: List<Size> = [],  // the nodes for the whole text
@@ -70,7 +71,7 @@ fn Parse.new(grammar: Grammar, text: Str) -> Parse {
   var parse = Parse {}
   chart = Chart(grammar, words.keys(text))
   top = chart.whole_sentence() else return parse
-  for span in chart.spans_within(top) { parse.add_span(grammar, span, chart.builds_of(span)) }
+  for span in chart.spans_within(top) { parse.add_span(grammar, chart, span) }
   parse.sentences = parse.nodes_of(top).values()
   parse
 }
@@ -84,11 +85,11 @@ fn Parse.add_node(edit self, take ways: List<Way>) -> Size {
   @forest.add(ways)
 }
 
-fn Parse.add_span(edit self, grammar: Grammar, span: Span, builds: [Build]) {
+fn Parse.add_span(edit self, grammar: Grammar, chart: Chart, span: Span) {
   var ways_by_kind = Map<Kind, List<Way>>()
-  for build in builds {
+  for build in chart.builds_of(span) {
     rule = grammar.rules[build.rule]
-    for attempt in take @settled(rule, @attempts_at(rule, build)) {
+    for attempt in take @settled(rule, @attempts_at(chart, rule, build)) {
       edit ways = ways_by_kind.get_or_insert(attempt.state.kind(rule), [])
       if rule.meaning is some(pattern) { ways.push(Way { pattern, sources: attempt.sources }) }
     }
@@ -105,9 +106,21 @@ fn State.kind(self, rule: Rule) -> Kind {
 }
 
 // Lists the ways that a build's parts can agree, and fill no role twice.
-fn Parse.attempts_at(edit self, rule: Rule, build: Build) -> List<Attempt> {
-  var attempts: List<Attempt> = [Attempt { state: State { agreement: rule.slots } }]
+fn Parse.attempts_at(edit self, chart: Chart, rule: Rule, build: Build) -> List<Attempt> {
+  var attempts: List<Attempt> = match build.opening {
+    some(opening) => @attempts_within(chart, rule, opening)
+    none => [Attempt { state: State { agreement: rule.slots } }]
+  }
+
   for piece in build.pieces { attempts = @continued(@merged(attempts), rule, piece) }
+  attempts
+}
+
+fn Parse.attempts_within(edit self, chart: Chart, rule: Rule, opening: Opening) -> List<Attempt> {
+  if @attempts_by_opening.get(opening) is some(known) { return known }
+  all = chart.builds_of_opening(opening).flat_map(build => @attempts_at(chart, rule, build))
+  attempts = @merged(all)
+  @attempts_by_opening[opening] = attempts
   attempts
 }
 

@@ -40,10 +40,15 @@ pub fn Rule.has_slot_from(self, first: Size, slot: Size) -> Bool {
   @items[first..].any(item => item is :part(part) and part.slots.has(slot))
 }
 
-// The slots of the part at this position that no later part has, and that the phrase doesn't carry.
-// Unless their values are forgotten, a rule with many parts has an agreement for each mix of them.
+// The same, or whether the phrase carries it.
+pub fn Rule.needs_slot_from(self, first: Size, slot: Size) -> Bool {
+  @phrase_slots.has(slot) or @has_slot_from(first, slot)
+}
+
+// Unless these slots' values are forgotten after this part, a rule with many parts has an agreement
+// for each mix of them.
 pub fn Rule.slots_finished_at(self, item: Size) -> List<Size> {
-  @part_at(item).slots.filter(slot => not (@phrase_slots.has(slot) or @has_slot_from(item + 1, slot)))
+  @part_at(item).slots.filter(slot => not @needs_slot_from(item + 1, slot))
 }
 
 // The number of ways to give one value to each variable that the phrase carries.
