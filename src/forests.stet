@@ -122,9 +122,21 @@ pub fn Forest.meanings_of(self, tops: [Size]) -> Set<Meaning> {
     }
   }
 
+  gathered(listing, Set.of(tops))
+}
+
+// There may be millions of meanings, so they're moved and not copied.
+fn gathered(take listing: Listing, tops: Set<Size>) -> Set<Meaning> {
+  claim every node, found in old listing {
+    if tops.has(node) {
+      every meaning in found { result.has(meaning) }
+    }
+  }
+
   var all = Set<Meaning>()
-  for top in tops {
-    all.extend(listing.get(top) else panic("each top is needed"))
+  for (node, found) in take listing.into_list() {
+    if not tops.has(node) { continue }
+    for meaning in take found { all.put(meaning) }
   }
 
   all
@@ -176,108 +188,62 @@ fn meanings_by(ways: [Way], listing: Listing) -> List<Meaning> {
   for at, way in ways {
     invariant every done in ways[..at] { done.is_covered(listing, found.keys()) }
 
-    found.extend(way.meanings(listing))
+    way.collect(listing, 0, Map(), edit found)
   }
 
-  found.keys()
+  found.into_list()
 }
 
-fn Way.meanings(self, listing: Listing) -> List<Meaning> {
-  proved require @has_sources_in(listing)
+// Adds a meaning for each combination of the sources' meanings, from position `next` on. The
+// earlier sources have given the bindings.
+fn Way.collect(self, listing: Listing, next: Size, bindings: Bindings, edit found: Set<Meaning>) {
+  proved require @has_sources_in(listing) and next <= @sources.size
+  proved require every done in 0..next { @sources[done].pattern.has_values_in(bindings) }
+  decreases @sources.size - next
   claim never panics except ["deep recursion", "deep values"]
   claim terminates
-  claim @is_covered(listing, result)
-
-  all = @all_bindings(listing)
-
-  // Whatever bindings give a meaning include one of these, which therefore gives it too.
-  proof patterns.unused_bindings_change_nothing(@pattern)
-  var found = List<Meaning>()
-  for at, bindings in all {
-    invariant every done in all[..at] {
-      every meaning: Meaning {
-        if @pattern.gives(done, meaning) { found.has(meaning) }
+  claim every meaning in old found { found.has(meaning) }
+  claim every wanted: Bindings {
+    every meaning: Meaning {
+      if includes(wanted, bindings)
+          and @draws_from(listing, wanted)
+          and @pattern.gives(wanted, meaning) {
+        found.has(meaning)
       }
     }
-
-    if @pattern.fill_bound(bindings) is some(meaning) { found.push(meaning) }
   }
 
-  found
-}
-
-// Lists each combination of the sources' meanings.
-fn Way.all_bindings(self, listing: Listing) -> List<Bindings> {
-  proved require @has_sources_in(listing)
-  claim never panics except ["deep recursion", "deep values"]
-  claim terminates
-  claim every bindings in result {
-    every source in @sources { source.pattern.has_values_in(bindings) }
+  source = @sources.get(next) else {
+    proof patterns.unused_bindings_change_nothing(@pattern)
+    if @pattern.fill_bound(bindings) is some(meaning) { found.put(meaning) }
+    return
   }
 
-  claim every wanted: Bindings {
-    if @draws_from(listing, wanted) {
-      any bindings in result { includes(wanted, bindings) }
-    }
-  }
-
-  var all: List<Bindings> = [Map()]
-  for at, source in @sources {
-    invariant every bindings in all {
-      every done in @sources[..at] { done.pattern.has_values_in(bindings) }
-    }
-
+  known = listing.get(source.node) else panic("a node comes after its sources")
+  for at, inner in known {
+    invariant every meaning in old found { found.has(meaning) }
     invariant every wanted: Bindings {
-      if @draws_from(listing, wanted) {
-        any bindings in all { includes(wanted, bindings) }
+      every meaning: Meaning {
+        if includes(wanted, bindings)
+            and @draws_from(listing, wanted)
+            and @pattern.gives(wanted, meaning) {
+          found.has(meaning)
+            or every done in 0..at { not source.pattern.gives(wanted, known[done]) }
+        }
       }
     }
 
-    all = with_each(all, source.all_bindings(listing))
+    own = source.pattern.take_apart(inner) else continue
+    @collect(listing, next + 1, combined(own, bindings), edit found)
   }
-
-  all
 }
 
-fn Source.all_bindings(self, listing: Listing) -> List<Bindings> {
-  proved require listing.has(@node)
-  claim never panics except ["deep recursion", "deep values"]
-  claim terminates
-  claim every bindings in result { @pattern.has_values_in(bindings) }
-  claim every wanted: Bindings {
-    if @offers(listing, wanted) {
-      any bindings in result { includes(wanted, bindings) }
-    }
+fn combined(take bindings: Bindings, more: Bindings) -> Bindings {
+  claim every name: Text {
+    result.get(name) == (more.get(name) else (old bindings).get(name))
   }
 
-  known = listing.get(@node) else panic("a node comes after its sources")
-  known.filter_map(meaning => @pattern.take_apart(meaning))
-}
-
-fn with_each(all: [Bindings], additions: [Bindings]) -> List<Bindings> {
-  claim every bindings in result {
-    any earlier in all {
-      any added in additions {
-        every name: Text { bindings.has(name) == (earlier.has(name) or added.has(name)) }
-      }
-    }
-  }
-
-  claim every wanted: Bindings {
-    if all.any(earlier => includes(wanted, earlier))
-        and additions.any(added => includes(wanted, added)) {
-      any bindings in result { includes(wanted, bindings) }
-    }
-  }
-
-  all.flat_map(earlier => additions.map(added => combined(earlier, added)))
-}
-
-fn combined(earlier: Bindings, added: Bindings) -> Bindings {
-  claim every name: Text { result.get(name) == (added.get(name) else earlier.get(name)) }
-
-  var bindings = earlier
-  for name, meaning in added { bindings[name] = meaning }
+  for name, meaning in more { bindings[name] = meaning }
   bindings
 }
 

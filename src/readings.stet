@@ -60,7 +60,9 @@ fn Parse.meanings(self) -> List<Meaning> {
   claim never panics except ["deep recursion", "deep values"]
   claim terminates
 
-  @forest.meanings_of(@sentences).keys().sorted_by(meaning => "{meaning}")
+  var all = @forest.meanings_of(@sentences).into_list()
+  all.sort_by(meaning => "{meaning}")
+  all
 }
 
 spec fn Parse.means(self, meaning: Meaning) -> Bool {
