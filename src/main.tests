@@ -798,3 +798,80 @@ test "no other command takes --mark" with scenarios {
     expect run_command("{command} --mark") == refusal("unknown option --mark (see --help)")
   })
 }
+
+const once_only = """
+  feature number: one, two, many
+  feature object: yes, no
+  lesson one
+  word "sel" Article[number=one]
+  word "sōl" Article[number=two|many]
+  word "bāla" Noun means bird
+  word "fim" Noun[number=one] means child
+  word "lūmo" Verb[object=no] means sleep
+  word "fēlu" Verb[object=yes] means see
+  rule NounPhrase = Article[number=?n] ?x:Noun[number=?n] means ?x(number=?n)
+  rule Sentence = "zu" ?v:Verb[object=no] ?w:NounPhrase means ?v(who=?w)
+  lesson two
+  rule Noun[number=many] = ?x:Noun[number=one] "vo" means ?x
+  rule Verb[object=no] = ?v:Verb[object=yes] means ?v
+
+  """
+
+test "rules that can only apply once work both ways, and their clashes are explained"
+    with scenarios {
+  with_tool(() => {
+    write_file(
+      "g",
+      once_only + """
+        exercise "The children saw." means see(who=child(number=many))
+        exercise "The child saw." means see(who=child(number=one))
+        exercise "The children slept." means sleep(who=child(number=many))
+        """,
+    )
+    expected = """
+      Type a sentence for each exercise. An empty line skips it, and Ctrl-D stops.
+
+      Lesson two
+
+      The children saw.
+      Meaning: see(who=child(number=many))
+      Understood as:
+        see(who=child(number=many))
+      That says what was asked.
+
+      The child saw.
+      Meaning: see(who=child(number=one))
+      Unrecognized as it stands. In the closest fit, these features clash:
+        number: "sōl" calls for two or many, but "fim" is one
+      From the lesson: zu fēlu sel fim
+
+      The children slept.
+      Meaning: sleep(who=child(number=many))
+      From the lesson: zu lūmo sōl fim vo
+
+      Replies: 1 meant what was asked, 1 had features that clashed, 1 skipped.
+
+      """
+    expect run_command("practice g", input: "zu fēlu sōl fim vo\nzu fēlu sōl fim\n\n")
+      == CommandResult { stdout: expected }
+    expect run_command("make g 'see(who=?x(number=many))'").stdout.lines() == [
+      "see(who=bird(number=many))",
+      "  zu fēlu sōl bāla",
+      "  zu fēlu sōl bāla vo",
+      "see(who=child(number=many))",
+      "  zu fēlu sōl fim vo",
+    ]
+    expect run_command("read g zu fēlu sōl fim vo vo").stdout.lines()[1..]
+      == [`  number: the rule on line 13 calls for one, but "fim vo" is many`]
+  })
+}
+
+test "rules that undo each other are refused" with scenarios {
+  with_tool(() => {
+    write_file("g", once_only + `rule Noun[number=one] = ?x:Noun[number=many] "si" means ?x`)
+    expect run_command("read g zu lūmo sel fim") == refusal(
+      "the grammar, line 15: rules can make Noun from Noun without adding to its meaning, so a "
+        + "meaning could have endless sentences: no feature stops the endless repeating"
+    )
+  })
+}
