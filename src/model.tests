@@ -139,7 +139,17 @@ pub fn Toy.random(edit rng: Rng) -> Toy {
   }
 
   rules.push(random_rule(edit rng, pick(edit rng, categories), rng.chance(0.5)))
+  while rng.chance(0.5) { rules.push(random_repeater(edit rng)) }
   Toy { rules }
+}
+
+// A rule that holds its own category, and adds no word or no meaning. Only features can stop it.
+fn random_repeater(edit rng: Rng) -> ToyRule {
+  category = pick(edit rng, categories)
+  loop {
+    rule = random_rule(edit rng, category, false)
+    if rule.has(:own_category_and_no_word) or rule.has(:own_category_and_no_meaning) { return rule }
+  }
 }
 
 fn Variable.written(self) -> Text { "?{feature_names[@feature]}{@number}" }
@@ -325,6 +335,12 @@ pub type Construct =
   | two_variables
   | nested_pattern
   | meaning_used_twice
+  | own_category_and_no_word
+  | own_category_and_no_meaning
+
+fn ToyRule.has_own_category(self) -> Bool {
+  @symbols().any(symbol => symbol.category == @result.category)
+}
 
 fn ToyRule.has(self, construct: Construct) -> Bool {
   match construct {
@@ -338,6 +354,8 @@ fn ToyRule.has(self, construct: Construct) -> Bool {
     :meaning_used_twice => @sources().any(source => {
       source is :piece(_) and @sources().count(other => other == source) > 1
     })
+    :own_category_and_no_word => @has_own_category() and @pieces.size == 1
+    :own_category_and_no_meaning => @has_own_category() and @sources().size <= 1
   }
 }
 
@@ -347,18 +365,45 @@ pub fn Toy.relies_on(self, construct: Construct) -> Bool {
   others.rules.size < @rules.size and others.sentences() != @sentences()
 }
 
-// Whether a phrase of the category can hold another, by rules that all pass `counts`.
-fn Toy.can_repeat(self, category: Str, counts: fn(ToyRule) -> Bool) -> Bool {
-  var inside = Set<Text>()
-  for _ in categories {
+// A category, with a value for every feature.
+type Form = (Text, List<Text>)
+
+fn Symbol.is_one_of(self, forms: Set<Form>, variables: Assignment) -> Bool {
+  forms.any(form => form.0 == @category and @allows(form.1, variables))
+}
+
+// Begins with every form, and strikes out those that no rule can make from the ones that are left.
+fn Toy.lasting_forms(self, can_apply: fn(ToyRule, Assignment, Set<Form>) -> Bool) -> Set<Form> {
+  settings = all_settings()
+  var forms = Set.of(categories.flat_map(name => settings.map(own => (copy name, copy own))))
+  loop {
+    var made = Set<Form>()
     for rule in @rules {
-      if counts(rule) and (rule.result.category == category or inside.has(rule.result.category)) {
-        inside.extend(rule.symbols().map(symbol => copy symbol.category))
+      for variables in rule.assignments() {
+        if not can_apply(rule, variables, forms) { continue }
+        for setting in settings {
+          if rule.result.allows(setting, variables) { made.add((rule.result.category, setting)) }
+        }
       }
     }
-  }
 
-  inside.has(category)
+    if made == forms { return forms }
+    forms = made
+  }
+}
+
+// Whether phrases can be inside one another without end, by rules that all pass `counts`.
+fn Toy.can_repeat(self, counts: fn(ToyRule) -> Bool) -> Bool {
+  markers = Toy { rules: @rules.filter(rule => rule.result.category == "P") }
+    .lasting_forms((rule, variables, left) => {
+      rule.symbols().all(symbol => symbol.is_one_of(left, variables))
+    })
+  endless = Toy { rules: @rules.filter(counts) }.lasting_forms((rule, variables, left) => {
+    rule.symbols().any(symbol => symbol.is_one_of(left, variables))
+      and rule.symbols().all(symbol => symbol.category != "P" or symbol.is_one_of(markers, variables))
+  })
+
+  not endless.is_empty()
 }
 
 fn Term.is_stated(self) -> Bool { @variable is not none or @allowed is not none }
@@ -375,12 +420,10 @@ pub fn Toy.is_sound(self) -> Bool {
     })
   })
 
-  is_endless = categories.any(category => {
-    @can_repeat(category, rule => rule.pieces.size == 1)
-      or @can_repeat(category, rule => rule.sources().size <= 1)
-  })
-
-  not (asks_for_missing_feature or is_endless or @rules.any(rule => rule.has_useless_variable()))
+  not (asks_for_missing_feature
+    or @rules.any(rule => rule.has_useless_variable())
+    or @can_repeat(rule => rule.pieces.size == 1)
+    or @can_repeat(rule => rule.sources().size <= 1))
 }
 
 // Returns none unless the rule is an entry, which has nothing but words.
@@ -492,17 +535,37 @@ pub data Fit {
   clashes: List<Text>,
 }
 
-// Lists every grouping, and drops none along the way for having too many clashes.
+// Lists every grouping, and drops none along the way for having too many clashes. It only leaves
+// out those in which rules of one part bring some words back to a category and values that they had.
 pub fn Toy.fits(self, category: Str, words: [Text]) -> List<Fit> {
-  var fits = List<Fit>()
+  var stacks = List<List<(Text, Fit)>>()  // Each has the outermost phrase first.
   for index, rule in @rules {
-    if rule.result.category != category { continue }
+    if rule.pieces is [:phrase(_)] or not @can_lead_to(rule.result.category, category) { continue }
     for parts in @ways_to_cover(rule.pieces, words) {
-      fits.push(rule.fit(line: line_of(index), words: words, parts: parts))
+      stacks.push([(rule.result.category, rule.fit(line_of(index), words, parts))])
+    }
+  }
+
+  var fits = List<Fit>()
+  while stacks.pop() is some(stack) {
+    (inner_category, inner) = stack[0]
+    if inner_category == category { fits.push(inner) }
+    for index, rule in @rules {
+      [:phrase(symbol)] = rule.pieces else continue
+      if symbol.category != inner_category { continue }
+      fit = rule.fit(line_of(index), words, [inner])
+      if not stack.any(had => had.0 == rule.result.category and had.1.values == fit.values) {
+        stacks.push([(copy rule.result.category, fit)] + stack)
+      }
     }
   }
 
   fits
+}
+
+// This only saves time.
+fn Toy.can_lead_to(self, inner: Str, outer: Str) -> Bool {
+  inner == outer or @rules.any(rule => rule.pieces is [:phrase(only)] and only.category == inner)
 }
 
 // Each way has a fit for each of the pieces that's a phrase.
