@@ -123,19 +123,21 @@ pub fn Chart.builds_of_opening(self, opening: Opening) -> [Build] {
   @opening_builds.get(opening) else panic("every opening comes from the chart")
 }
 
-type Walk { spans: Set<Span> = Set(), openings: Set<Opening> = Set() }
+type Walk { entered: Set<Span> = Set(), openings: Set<Opening> = Set(), spans: List<Span> = [] }
 
-// Lists `top` and all the spans that it's built from, each after its own parts.
-pub fn Chart.spans_within(self, top: Span) -> List<Span> {
+// Lists `top` and all the spans that it's built from, in groups that have the same words. A span's
+// parts are in earlier groups, unless its rule adds no word.
+pub fn Chart.spans_within(self, top: Span) -> List<List<Span>> {
   var walk = Walk {}
   @collect(top, edit walk)
-  walk.spans.keys()
+  walk.spans.sort_by(span => span.end - span.start)
+  walk.spans.group_by(span => (span.start, span.end)).values()
 }
 
 fn Chart.collect(self, span: Span, edit walk: Walk) {
-  if walk.spans.has(span) { return }
+  if not walk.entered.add(span) { return }
   @collect_parts(@builds_of(span), edit walk)
-  walk.spans.add(span)
+  walk.spans.push(span)
 }
 
 fn Chart.collect_parts(self, builds: [Build], edit walk: Walk) {

@@ -42,7 +42,7 @@ pub fn fewest(grammar: Grammar, keys: [Text]) -> List<Clash> {
   chart = Chart(grammar, keys)
   top = chart.whole_sentence() else return []
   var fitter = Fitter { grammar, chart }
-  for span in chart.spans_within(top) { fitter.fits_by_span[span] = fitter.fits_at(span) }
+  for spans in chart.spans_within(top) { fitter.add_spans(spans) }
 
   options = fitter.fits_of(top).map((_, fit) => copy fit.clashes)
   options.min_by(clashes => clashes.size) else panic("every span fits somehow")
@@ -52,25 +52,45 @@ fn Fitter.fits_of(self, span: Span) -> read Fits {
   @fits_by_span.get(span) else panic("a span comes after its parts")
 }
 
-fn Fitter.fits_at(edit self, span: Span) -> Fits {
+// The spans have the same words, so rules that add no word may build each from the others.
+fn Fitter.add_spans(edit self, spans: [Span]) {
   grammar = @grammar
   chart = @chart
-  builds = chart.builds_of(span)
+  for span in spans { @fits_by_span[span] = Map() }
+  for span in spans { _ = @improve(span, chart.builds_of(span)) }
+  var has_improved = true
+  while has_improved {
+    has_improved = false
+    for span in spans {
+      wordless = chart.builds_of(span).filter(build => grammar.rules[build.rule].adds_no_word())
+      if @improve(span, wordless) { has_improved = true }
+    }
+  }
+}
+
+// Returns true if the builds give the span new features, or fewer clashes for some that it had.
+fn Fitter.improve(edit self, span: Span, builds: [Build]) -> Bool {
+  grammar = @grammar
 
   // A span's builds all have its words and its category.
   own_entries = builds.map(build => build.rule).filter(index => grammar.rules[index].is_entry())
   joined = entries.joined_features(grammar, own_entries)
-  var best = Map<Features, Fit>()
+  var has_improved = false
   for build in builds {
     rule = grammar.rules[build.rule]
     for trial in @trials_at(rule, build) {
       features = joined.get(build.rule) else rule.phrase_features(trial.agreement())
-      edit kept = best.get_or_insert(features, trial.fit)
-      if trial.fit.clashes.size < kept.clashes.size { kept = trial.fit }
+      edit best = @fits_by_span.get(span) else panic("the span has been added")
+      if best.get(features) is some(kept) and kept.clashes.size <= trial.fit.clashes.size {
+        continue
+      }
+
+      best[features] = trial.fit
+      has_improved = true
     }
   }
 
-  best
+  has_improved
 }
 
 fn Fitter.trials_at(edit self, rule: Rule, build: Build) -> List<Trial> {

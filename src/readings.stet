@@ -8,15 +8,15 @@ import ./patterns { Pattern }
 import ./rules { Agreement, Part, Rule }
 import ./words
 
-// All that decides whether a rule can use a phrase. Phrases that are alike in this share one node
+// All that decides whether a rule can use a phrase. Phrases that are alike in this can share a node
 // of the forest, however many meanings they have between them.
 type Kind { features: Features, filled_roles: List<Text> }
 
-type NodesByKind = Map<Kind, Size>
+// Each span's nodes, with their kinds.
+type Phrases = Map<Span, List<(Kind, Size)>>
 
 type Parse {
   forest: Forest = Forest(),
-  nodes_by_span: Map<Span, NodesByKind> = Map(),
   attempts_by_opening: Map<Opening, List<Attempt>> = Map(),
   unions: Map<List<Size>, Size> = Map(),
   value_nodes: Map<List<Text>, Size> = Map(),
@@ -73,13 +73,14 @@ fn Parse.new(grammar: Grammar, text: Str) -> Parse {
   var parse = Parse {}
   chart = Chart(grammar, words.keys(text))
   top = chart.whole_sentence() else return parse
-  for span in chart.spans_within(top) { parse.add_span(grammar, chart, span) }
-  parse.sentences = parse.nodes_of(top).values()
+  var phrases: Phrases = Map()
+  for spans in chart.spans_within(top) { parse.add_spans(grammar, chart, spans, edit phrases) }
+  parse.sentences = nodes_of(phrases, top).map(((_, node)) => node)
   parse
 }
 
-fn Parse.nodes_of(self, span: Span) -> read NodesByKind {
-  @nodes_by_span.get(span) else panic("a span comes after its parts")
+fn nodes_of(phrases: Phrases, span: Span) -> [(Kind, Size)] {
+  phrases.get(span) else panic("a span comes after its parts")
 }
 
 fn Parse.add_node(edit self, take ways: List<Way>) -> Size {
@@ -87,19 +88,47 @@ fn Parse.add_node(edit self, take ways: List<Way>) -> Size {
   @forest.add(ways)
 }
 
-fn Parse.add_span(edit self, grammar: Grammar, chart: Chart, span: Span) {
+// The spans have the same words, so rules that add no word may build each from the others. Those
+// apply to each round's new phrases until features stop them, as they do in an accepted grammar.
+fn Parse.add_spans(
+  edit self,
+  grammar: Grammar,
+  chart: Chart,
+  spans: [Span],
+  edit phrases: Phrases,
+) {
+  var newest =
+    Map.of(spans, span => (copy span, @nodes_for(grammar, chart, span, phrases, wordless: false)))
+  loop {
+    for span, nodes in newest { phrases.get_or_insert(span, []).extend(nodes) }
+    if newest.all((_, nodes) => nodes.is_empty()) { return }
+    newest =
+      Map.of(spans, span => (copy span, @nodes_for(grammar, chart, span, newest, wordless: true)))
+  }
+}
+
+// Builds a span from these phrases, either by the rules that add no word or by all the others.
+fn Parse.nodes_for(
+  edit self,
+  grammar: Grammar,
+  chart: Chart,
+  span: Span,
+  phrases: Phrases,
+  wordless: Bool,
+) -> List<(Kind, Size)> {
   var ways_by_kind = Map<Kind, List<Way>>()
   for build in chart.builds_of(span) {
     rule = grammar.rules[build.rule]
-    for attempt in take @settled(rule, @attempts_at(chart, rule, build)) {
+    if rule.adds_no_word() != wordless { continue }
+    for attempt in take @settled(rule, @attempts_at(chart, rule, build, phrases)) {
       edit ways = ways_by_kind.get_or_insert(attempt.state.kind(rule), [])
       if rule.meaning is some(pattern) { ways.push(Way { pattern, sources: attempt.sources }) }
     }
   }
 
-  var nodes = Map<Kind, Size>()
-  for (kind, ways) in take ways_by_kind.into_list() { nodes[kind] = @add_node(ways) }
-  @nodes_by_span[span] = nodes
+  var nodes = List<(Kind, Size)>()
+  for (kind, ways) in take ways_by_kind.into_list() { nodes.push((kind, @add_node(ways))) }
+  nodes
 }
 
 fn State.kind(self, rule: Rule) -> Kind {
@@ -108,19 +137,35 @@ fn State.kind(self, rule: Rule) -> Kind {
 }
 
 // Lists the ways that a build's parts can agree, and fill no role twice.
-fn Parse.attempts_at(edit self, chart: Chart, rule: Rule, build: Build) -> List<Attempt> {
+fn Parse.attempts_at(
+  edit self,
+  chart: Chart,
+  rule: Rule,
+  build: Build,
+  phrases: Phrases,
+) -> List<Attempt> {
   var attempts: List<Attempt> = match build.opening {
-    some(opening) => @attempts_within(chart, rule, opening)
+    some(opening) => @attempts_within(chart, rule, opening, phrases)
     none => [Attempt { state: State { agreement: rule.slots } }]
   }
 
-  for piece in build.pieces { attempts = @continued(@merged(attempts), rule, piece) }
+  for piece in build.pieces {
+    attempts = @continued(@merged(attempts), rule, piece, phrases)
+  }
+
   attempts
 }
 
-fn Parse.attempts_within(edit self, chart: Chart, rule: Rule, opening: Opening) -> List<Attempt> {
+fn Parse.attempts_within(
+  edit self,
+  chart: Chart,
+  rule: Rule,
+  opening: Opening,
+  phrases: Phrases,
+) -> List<Attempt> {
   if @attempts_by_opening.get(opening) is some(known) { return known }
-  all = chart.builds_of_opening(opening).flat_map(build => @attempts_at(chart, rule, build))
+  all = chart.builds_of_opening(opening)
+    .flat_map(build => @attempts_at(chart, rule, build, phrases))
   attempts = @merged(all)
   @attempts_by_opening[opening] = attempts
   attempts
@@ -140,10 +185,16 @@ fn Parse.merged(edit self, take attempts: List<Attempt>) -> List<Attempt> {
   })
 }
 
-fn Parse.continued(edit self, attempts: [Attempt], rule: Rule, piece: Piece) -> List<Attempt> {
+fn Parse.continued(
+  edit self,
+  attempts: [Attempt],
+  rule: Rule,
+  piece: Piece,
+  phrases: Phrases,
+) -> List<Attempt> {
   part = rule.part_at(piece.item)
   var nodes_by_view = Map<Kind, List<Size>>()
-  for kind, node in @nodes_of(piece.span) {
+  for (kind, node) in nodes_of(phrases, piece.span) {
     nodes_by_view.get_or_insert(kind.seen_by(rule, part) else continue, []).push(node)
   }
 

@@ -35,6 +35,8 @@ pub fn Rule.part_at(self, item: Size) -> read Part {
 // An entry has nothing but quoted words, whether it was written as a word or as a rule.
 pub fn Rule.is_entry(self) -> Bool { @items.all(item => item is :spelling(_)) }
 
+pub fn Rule.adds_no_word(self) -> Bool { @items is [:part(_)] }
+
 // Whether any of the items from position `first` on has the slot.
 pub fn Rule.has_slot_from(self, first: Size, slot: Size) -> Bool {
   @items[first..].any(item => item is :part(part) and part.slots.has(slot))
