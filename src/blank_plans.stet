@@ -57,8 +57,9 @@ pub fn plan(
   (take planner.network, top)
 }
 
+// Only its asks stop a circular category from being planned without end.
 fn Planner.needs_asks(self, category: Str) -> Bool {
-  @grammar.has_more_mixes_than(category, @max_mixes)
+  @grammar.has_more_mixes_than(category, @max_mixes) or @grammar.repeats.is_circular(category)
 }
 
 fn Planner.nodes_for(edit self, goal: Goal) -> NodesByFeatures {
@@ -98,6 +99,7 @@ fn Planner.ways_through(edit self, rule: Rule, goal: Goal) -> List<(Features, Li
   }
 
   var slots = slots_for(rule, split, goal.asks) else return []
+  slots.start = @grammar.repeats.narrowed(rule, slots.start) else return []
   var progress = Map<Agreement, List<Way>>()
   progress[slots.start] = [Way {}]
   for index, item in rule.items {

@@ -145,7 +145,13 @@ fn grammars_for_clashes() -> List<(Toy, Grammar)> {
     (toy, grammar) = accepted_grammar(seed)
     larger = toy.with_more_entries(edit rng)
     all.push((toy, grammar))
-    all.push((larger, grammar_file.parse(larger.written())))
+
+    // A new entry's values may let a rule repeat.
+    if larger.is_sound() {
+      all.push((larger, grammar_file.parse(larger.written())))
+    } else {
+      expect grammar_file.parse(larger.written()) fails _
+    }
   }
 
   all

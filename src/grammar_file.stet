@@ -74,9 +74,9 @@ pub fn parse(file: Str) -> Grammar fails Mistake {
     reader.read_statement() catch e { fail Mistake { line: e.line, message: e.message } }
   }
 
-  soundness.check(reader.rules)
   features = reader.values_by_feature.map((feature, values) => Choice { feature, values })
   grammar = Grammar(features, reader.rules, reader.lessons, reader.glossary)
+  soundness.check(grammar)
   check_lists(grammar, reader.with_lists)
   check_glosses(grammar)
   grammar

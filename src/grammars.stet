@@ -3,6 +3,7 @@ import ./features { Features }
 import ./glosses { Glossary }
 import ./notation { name_key }
 import ./prompts { Prompt }
+import ./repeats { Repeats }
 import ./rules { Rule }
 import ./templates { Template }
 
@@ -23,6 +24,7 @@ pub type Grammar {
   pub readonly rules: List<Rule>,
   pub readonly lessons: List<Lesson>,
   pub readonly glossary: Glossary,
+  pub readonly repeats: Repeats,
   vocabulary: Set<Text> = Set(),  // the key of every word
   by_first_word: Map<Text, List<Size>> = Map(),
   by_first_category: Map<Text, List<Size>> = Map(),
@@ -40,7 +42,7 @@ pub fn Grammar.new(
   take lessons: List<Lesson>,
   take glossary: Glossary,
 ) -> Grammar {
-  var grammar = Grammar { features, rules, lessons, glossary }
+  var grammar = Grammar { repeats: Repeats(rules), features, rules, lessons, glossary }
   for index, rule in grammar.rules {
     for item in rule.items {
       if item is :spelling(spelling) { grammar.vocabulary.extend(spelling.keys) }

@@ -870,8 +870,8 @@ test "rules that undo each other are refused" with scenarios {
   with_tool(() => {
     write_file("g", once_only + `rule Noun[number=one] = ?x:Noun[number=many] "si" means ?x`)
     expect run_command("read g zu lūmo sel fim") == refusal(
-      "the grammar, line 15: rules can make Noun from Noun without adding to its meaning, so a "
-        + "meaning could have endless sentences: no feature stops the endless repeating"
+      "the grammar, line 15: rules can make Noun from Noun from Noun without adding to its meaning, "
+        + "so a meaning could have endless sentences: no feature stops the endless repeating"
     )
   })
 }

@@ -148,7 +148,12 @@ fn random_repeater(edit rng: Rng) -> ToyRule {
   category = pick(edit rng, categories)
   loop {
     rule = random_rule(edit rng, category, false)
-    if rule.has(:own_category_and_no_word) or rule.has(:own_category_and_no_meaning) { return rule }
+    if not (rule.has(:own_category_and_no_word) or rule.has(:own_category_and_no_meaning)) {
+      continue
+    }
+
+    // Most that can repeat by themselves are drawn again, or few would be accepted.
+    if not Toy { rules: [rule] }.can_repeat(_ => true) or rng.chance(0.1) { return rule }
   }
 }
 
@@ -394,13 +399,15 @@ fn Toy.lasting_forms(self, can_apply: fn(ToyRule, Assignment, Set<Form>) -> Bool
 
 // Whether phrases can be inside one another without end, by rules that all pass `counts`.
 fn Toy.can_repeat(self, counts: fn(ToyRule) -> Bool) -> Bool {
-  markers = Toy { rules: @rules.filter(rule => rule.result.category == "P") }
-    .lasting_forms((rule, variables, left) => {
+  markers = Toy { rules: @rules.filter(rule => rule.result.category == "P") }.lasting_forms(
+    (rule, variables, left) => {
       rule.symbols().all(symbol => symbol.is_one_of(left, variables))
-    })
+    }
+  )
   endless = Toy { rules: @rules.filter(counts) }.lasting_forms((rule, variables, left) => {
     rule.symbols().any(symbol => symbol.is_one_of(left, variables))
-      and rule.symbols().all(symbol => symbol.category != "P" or symbol.is_one_of(markers, variables))
+      and rule.symbols()
+        .all(symbol => symbol.category != "P" or symbol.is_one_of(markers, variables))
   })
 
   not endless.is_empty()
@@ -536,7 +543,8 @@ pub data Fit {
 }
 
 // Lists every grouping, and drops none along the way for having too many clashes. It only leaves
-// out those in which rules of one part bring some words back to a category and values that they had.
+// out those in which rules of one part bring some words back to a category and values that they
+// had.
 pub fn Toy.fits(self, category: Str, words: [Text]) -> List<Fit> {
   var stacks = List<List<(Text, Fit)>>()  // Each has the outermost phrase first.
   for index, rule in @rules {

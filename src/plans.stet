@@ -8,7 +8,8 @@ import ./patterns { Bindings }
 import ./rules { Agreement, Part, Rule }
 
 // A phrase is only planned with the values that the rule around it allows. Otherwise one that
-// carries a feature from each of its parts would be planned for every mix of them.
+// carries a feature from each of its parts would be planned for every mix of them, and one that
+// holds its own category would be planned without end.
 pub data Request { goal: Goal, allowed: Features = [] }
 
 // What one part is allowed, and the agreement that follows from an earlier one and its features.
@@ -78,7 +79,7 @@ pub fn Planner.plan(
 
 // Returns none if the rule's parts can't all be said, or can't agree.
 fn Planner.whole_plan(edit self, rule: Rule, bindings: Bindings, allowed: [Choice]) -> Plan? {
-  start = try first_agreement(rule, bindings, allowed)
+  start = try @grammar.repeats.narrowed(rule, try first_agreement(rule, bindings, allowed))
   offers = try @offers_for(rule, bindings, start)
   var plan = Plan { start, ends: Set.of([start]) }
   for index, item in rule.items {

@@ -37,6 +37,11 @@ pub fn Rule.is_entry(self) -> Bool { @items.all(item => item is :spelling(_)) }
 
 pub fn Rule.adds_no_word(self) -> Bool { @items is [:part(_)] }
 
+pub fn Rule.adds_no_meaning(self) -> Bool {
+  pattern = @meaning else return true
+  pattern.roles.is_empty()
+}
+
 // Whether any of the items from position `first` on has the slot.
 pub fn Rule.has_slot_from(self, first: Size, slot: Size) -> Bool {
   @items[first..].any(item => item is :part(part) and part.slots.has(slot))

@@ -1,13 +1,14 @@
 // Refuses a grammar that couldn't run both ways, or that has what looks like a slip of the pen.
 // Reading and making sentences rely on these checks to bind every variable, and to end.
-import graph
-import ./grammars { Mistake, sentence }
+import ./grammars { Grammar, Mistake, sentence }
+import ./repeats { circular_links }
 import ./rules { Part, Rule }
 
 // What a category's rules have in common. `line` is where the first of them is.
 type Category { line: Int, has_meaning: Bool, features: Set<Text> = Set() }
 
-pub fn check(rules: [Rule]) {
+pub fn check(grammar: Grammar) {
+  rules = grammar.rules
   categories = categories_of(rules)
   for rule in rules {
     for part in rule.parts() { check_part(rule, part, categories) }
@@ -20,11 +21,15 @@ pub fn check(rules: [Rule]) {
     fail Mistake { line: top.line, message: "a {sentence} needs a meaning" }
   }
 
-  check_no_cycle(rules, "a word, so a reply could have endless readings", adds_no_word)
-  check_no_cycle(
-    rules,
+  check_not_endless(
+    grammar,
+    "a word, so a reply could have endless readings",
+    rule => rule.adds_no_word(),
+  )
+  check_not_endless(
+    grammar,
     "to its meaning, so a meaning could have endless sentences",
-    adds_no_meaning,
+    rule => rule.adds_no_meaning(),
   )
 }
 
@@ -96,25 +101,21 @@ fn check_variables(rule: Rule) {
   }
 }
 
-fn adds_no_word(rule: Rule) -> Bool { rule.items.size == 1 }
+// Fails if rules that all pass `adds_nothing` can repeat without end.
+fn check_not_endless(grammar: Grammar, addition: Str, adds_nothing: fn(Rule) -> Bool) {
+  chain = grammar.repeats.endless_chain(circular_links(grammar.rules, adds_nothing))
 
-fn adds_no_meaning(rule: Rule) -> Bool {
-  pattern = rule.meaning else return true
-  pattern.roles.is_empty()
-}
+  // The message begins at the latest rule for whichever of their categories comes first in the
+  // file.
+  start = chain.find_min_by(link => {
+    place = grammar.rules.find_where(rule => rule.category == link.rule.category)
+    (place else panic("it has this rule"), -link.rule.line)
+  }) else return
 
-// Fails if a category can be made from itself by rules that all pass `adds_nothing`.
-fn check_no_cycle(rules: [Rule], addition: Str, adds_nothing: fn(Rule) -> Bool) {
-  var lines_by_edge = Map<(Text, Text), Int>()
-  for rule in rules {
-    if not adds_nothing(rule) { continue }
-    for part in rule.parts() { lines_by_edge[(rule.category, part.category)] = rule.line }
-  }
-
-  names = Set.of(rules.map(rule => rule.category)).keys()
-  :cycle(cycle) = graph.dependency_order(names, lines_by_edge.keys()) else return
-  circuit = cycle + [cycle[0]]
-  line = lines_by_edge.get((circuit[0], circuit[1])) else panic("a cycle is made of edges")
-  path = circuit.join(" from ")
-  fail Mistake { line, message: "rules can make {path} without adding {addition}" }
+  first = chain[start].rule
+  inner = (chain[start..] + chain[..start]).map(link => " from {link.part.category}").join("")
+  fail mistake(
+    first,
+    "rules can make {first.category}{inner} without adding {addition}: no feature stops the endless repeating",
+  )
 }

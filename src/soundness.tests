@@ -42,9 +42,10 @@ test "a rule that couldn't run both ways is refused" {
 }
 
 test "rules that could repeat forever are refused" {
+  reason = "no feature stops the endless repeating"
   expect complaint("rule Noun = ?x:Noun means big(of=?x)")
-    == "5: rules can make Noun from Noun without adding a word, so a reply could have endless readings"
-  endless = "without adding to its meaning, so a meaning could have endless sentences"
+    == "5: rules can make Noun from Noun without adding a word, so a reply could have endless readings: {reason}"
+  endless = "without adding to its meaning, so a meaning could have endless sentences: {reason}"
   expect complaint(`rule Article = Article "lo"`)
     == "5: rules can make Article from Article {endless}"
   expect complaint(`rule Noun = "lo" ?x:Sentence means ?x`)
