@@ -554,10 +554,10 @@ pub fn Toy.fits(self, category: Str, words: [Text]) -> List<Fit> {
     }
   }
 
-  var fits = List<Fit>()
+  var fits = Set<Fit>()
   while stacks.pop() is some(stack) {
     (inner_category, inner) = stack[0]
-    if inner_category == category { fits.push(inner) }
+    if inner_category == category { fits.add(inner) }
     for index, rule in @rules {
       [:phrase(symbol)] = rule.pieces else continue
       if symbol.category != inner_category { continue }
@@ -568,7 +568,7 @@ pub fn Toy.fits(self, category: Str, words: [Text]) -> List<Fit> {
     }
   }
 
-  fits
+  fits.keys()
 }
 
 // This only saves time.

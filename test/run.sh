@@ -138,3 +138,23 @@ timeout 5 "$PROGRAM" make dates.grammar 'meet(Year=7, Month=1, Day=8, Hour=9, Mi
 expect_line 'zu zYear7 zMonth1 zDay8 zHour9 zMinute30'
 timeout 5 "$PROGRAM" worksheet dates.grammar --count 20 > out
 [ "$(wc -l < out)" -eq 43 ]
+
+# "di" has four uses here, so 30 things have a vast number of groupings, and all of them clash.
+cat > uses.grammar <<'GRAMMAR'
+feature number: one, two, many
+feature object: yes, no
+word "fēlu" Verb[object=yes] means see
+word "lūmo" Verb[object=no] means sleep
+word "bala" Thing[number=?n] means fish(number=?n)
+rule Thing[number=?n] = ?x:Thing[number=?n] "di" ?y:Thing means ?x(owner=?y)
+rule Thing[number=?n] = ?x:Thing[number=?n] "di" ?y:Thing means ?x(place=?y)
+rule Thing[number=?n] = ?x:Thing[number=?n] "di" ?y:Thing means ?x(source=?y)
+rule Sentence = ?a:Thing "di" ?b:Thing "di" ?c:Thing "di" ?d:Thing "di" ?e:Thing
+  ?v:Verb[object=yes] means ?v(a=?a, b=?b, c=?c, d=?d, e=?e)
+GRAMMAR
+list="$(repeat 'bala di ' 29)bala"
+expect_refusal 1 '  object: the rule on line 9 calls for yes, but "lūmo" is no' \
+  read uses.grammar "$list lūmo"
+fish="$(repeat 'fish(number=one, owner=' 5)fish(number=one)$(repeat ')' 5)"
+timeout 5 "$PROGRAM" make uses.grammar "see(a=$fish, b=$fish, c=$fish, d=$fish, e=$fish)" > out
+expect_line "$list fēlu"
