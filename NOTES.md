@@ -21,6 +21,7 @@
 14. The number right is the number of replies that were told "That says what was asked."
 15. Each reply that's counted wrong is listed once, and no other is.
 16. A direction control in the grammar's quoted text never changes an answer.
+17. No grammar that's accepted gives a meaning endless sentences, or a reply endless readings.
 
 ## Other rules that a user would notice
 - Lessons limit the sentences that are made, but a reply is read with the whole grammar.
@@ -72,6 +73,8 @@
 - A draw fills the blanks in the order that they're written, and prefers a name that the blank hasn't
   had yet. It goes by an exercise's lesson and its place there, and not by its line.
 - A feature variable stands for one feature, and has to be used at least twice in its rule.
+- Rules that could repeat without end are refused even if no word has the values to start them, and
+  whichever lessons they're in. If there are several such chains, the message gives just one.
 - A word can't be silent. For an unmarked form, write a second rule without the word.
 - Quoted text can't hold a straight double quote, a tab or a line break.
 - A written meaning can be nested up to 1,000 deep, so that it can't overflow the stack.

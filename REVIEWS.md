@@ -1,4 +1,6 @@
 # Reviews
+Bugs 1 to 4 have since been mended, and question 7's gloss is now refused. For the other questions, the
+owner has kept the behavior described here.
 
 ## 2027-01-07, at e868b41
 Two bugs were found. Neither gives a wrong sentence, reading or mark.
