@@ -198,7 +198,6 @@ fn Pattern.bind(self, take meaning: Meaning, edit bindings: Bindings) -> Bool {
         == (includes(all, old bindings) and @gives(all, old meaning))
     }
 
-    invariant every known, _ in old bindings { bindings.has(known) }
     invariant every done in 0..index { @roles[done].1.has_values_in(bindings) }
 
     filler = meaning.remove_role(name) else return false
