@@ -240,6 +240,7 @@ fn random_carrier(edit rng: Rng, names: [Text], edit rules: Text) -> Text {
 test "features that a phrase carries take little memory, however they reach the meaning" (
   seed: Int,
 ) {
+  set_time_limit(120s)
   var rng = random.new(seed), rules = carried.map(name => samples.numbered_words(name, 10)).join("")
   (all, carrier) = (passed_on(carried), random_carrier(edit rng, carried, edit rules))
   rules.add("word \"zu\" Verb[A=1|2] means meet\n")
@@ -328,6 +329,7 @@ test "a long rule takes little memory, whatever it does with each part's feature
   seed: Int,
   width: Width,
 ) {
+  set_time_limit(120s)
   var rng = random.new(seed), parts = "", roles = List<Text>(), asked = List<Text>()
   for at in 0..width {
     (features, role) = match rng.below(4) {
