@@ -1,6 +1,6 @@
 import ./grammar_file
 import ./notation { parse_template }
-import ./samples
+import ./testing/samples
 
 fn names(extra: Str, text: Str, lesson: Size, given: [(Text, Text)], blank: Text) -> List<Text> {
   grammar = grammar_file.parse(samples.demo_text + extra)

@@ -1,5 +1,5 @@
 import ./grammar_file
-import ./samples
+import ./testing/samples
 import ./words
 
 // Describes each clash as its feature, the words that set the need, and the words that broke it.

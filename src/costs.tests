@@ -8,18 +8,20 @@ import ./grammar_file
 import ./grammars { Grammar }
 import ./notation { parse_template }
 import ./readings
-import ./replies
-import ./samples { parse_meaning }
 import ./sentences
+import ./testing/helpers { little_memory, parse_meaning, response }
+import ./testing/samples
 import ./worksheets
 
-pub const small = tasks.Limits { memory: 64 << 20 }
+fn cheap_response(grammar_text: Str, reply: Str) -> List<Text> {
+  tasks.isolated(limits: little_memory, () => response(grammar_text, reply))
+}
 
 // This rule can group a list in any way, so a list of 14 has 742,900 readings.
 const list_rule = `rule NounPhrase = ?x:NounPhrase "sa" ?y:NounPhrase means and(left=?x, right=?y)`
 
 test "the sentence for a long list is made in little memory" {
-  made = tasks.isolated(limits: small, () => {
+  made = tasks.isolated(limits: little_memory, () => {
     grammar = grammar_file.parse(samples.demo_text + list_rule)
     who = "and(left=me(number=one), right=".repeat(13) + "me(number=one)" + ")".repeat(13)
     sentences.for_meaning(grammar, parse_meaning("sing(tense=past, who={who})"), 4)
@@ -30,12 +32,8 @@ test "the sentence for a long list is made in little memory" {
 
 test "a clash beside a long list is found in little memory" {
   reply = "zu fēlu vi" + " sa vi".repeat(13)
-  lines = tasks.isolated(limits: small, () => {
-    grammar = grammar_file.parse(samples.demo_text + list_rule)
-    replies.describe(replies.interpret(grammar, reply), reply)
-  })
-
-  expect lines[1..] == [`  object: the rule on line 29 calls for no, but "fēlu" is yes`]
+  expect cheap_response(samples.demo_text + list_rule, reply)[1..]
+    == [`  object: the rule on line 29 calls for no, but "fēlu" is yes`]
 }
 
 type ListSize = Int where 1 <= it <= 24
@@ -58,7 +56,7 @@ test "an exercise is answered in little memory, however it groups a list" (
 ) {
   var rng = random.new(seed)
   (list, who) = random_list(edit rng, size)
-  answers = tasks.isolated(limits: small, () => {
+  answers = tasks.isolated(limits: little_memory, () => {
     exercise = "\nexercise \"Say it.\" means sing(tense=past, who={who})"
     grammar = grammar_file.parse(samples.demo_text + list_rule + exercise)
     copy worksheets.for_lesson(grammar, 4).questions[2].answers
@@ -77,7 +75,7 @@ test "readings that come to nothing take little memory, whatever rules them out"
     ("zu dāsi {list} bo", 0),  // The last word fills a role that's filled in every grouping.
     ("zu sibo {list}", 1),  // Only the rule that doesn't group the list applies.
   )
-  found = tasks.isolated(limits: small, () => {
+  found = tasks.isolated(limits: little_memory, () => {
     grammar = grammar_file.parse(
       samples.demo_text + list_rule + """
 
@@ -97,7 +95,8 @@ test "a meaning that holds many features is read in little memory" {
   fixed = names.map(name => "{name}=b").join(", ")
   open = names.map(name => "{name}=?{name}").join(", ")
   text = declared + "word \"zu\" Word[{fixed}] rule Sentence = Word[{open}] means all({open})"
-  found = tasks.isolated(limits: small, () => readings.of_text(grammar_file.parse(text), "zu"))
+  found =
+    tasks.isolated(limits: little_memory, () => readings.of_text(grammar_file.parse(text), "zu"))
   expect found == [parse_meaning("all({fixed})")]
 }
 
@@ -107,7 +106,7 @@ test "a long list that has no sentence is refused in little memory" {
     ("here(who={samples.birds_and("fish")})", 1),
     ("see(who={samples.birds_and("fish")})", 2),
   )
-  made = tasks.isolated(limits: small, () => {
+  made = tasks.isolated(limits: little_memory, () => {
     sentences.for_meaning(grammar_file.parse(samples.lists_text), parse_meaning(meaning), lesson)
   })
 
@@ -182,14 +181,16 @@ test "a list of 20 is refused in little memory, whatever rules it out and wherev
   things[position] = odd_one
   meaning = parse_meaning("{verb}(who={random_grouping(edit rng, things).1})")
   grammar = birds_grammar(has_style: false)
-  expect tasks.isolated(limits: small, () => sentences.for_meaning(grammar, meaning, 1)).is_empty()
+  expect tasks
+    .isolated(limits: little_memory, () => sentences.for_meaning(grammar, meaning, 1))
+    .is_empty()
 }
 
 test "wordings that the whole sentence can't use take little memory" (seed: Int) {
   var rng = random.new(seed)
   (list, who) = random_grouping(edit rng, List.filled(20, Text("bird")))
   grammar = birds_grammar(has_style: true)
-  made = tasks.isolated(limits: small, () => {
+  made = tasks.isolated(limits: little_memory, () => {
     sentences.for_meaning(grammar, parse_meaning("chant(who={who})"), 1)
   })
 
@@ -214,7 +215,7 @@ test "millions of fillings are ruled out in little memory, whatever rules them o
   right = "{samples.someone_sees.trim_suffix(")")}, {added})"
   template = parse_template(each(right, "and(left={samples.someone_sees}, right={right})"))
   grammar = grammar_file.parse(samples.large_text() + rules)
-  expect tasks.isolated(limits: small, () => Fillings(grammar, template, 1).is_empty())
+  expect tasks.isolated(limits: little_memory, () => Fillings(grammar, template, 1).is_empty())
 }
 
 // Eight features of ten values each can be mixed in 100 million ways.
@@ -255,7 +256,7 @@ test "features that a phrase carries take little memory, however they reach the 
     )
   )
   grammar = grammar_file.parse(rules)
-  tasks.isolated(limits: small, () => {
+  tasks.isolated(limits: little_memory, () => {
     meaning = parse_meaning("meet(A=1, B=2, C=3, D=4, E=5, F=6, G=7, H=8)")
     expect sentences.for_meaning(grammar, meaning, 0) == ["zu zA1 zB2 zC3 zD4 zE5 zF6 zG7 zH8"]
     draw = Draw { count: Nat.from_u64(3), seed: Nat.from_u64(1) }
@@ -286,21 +287,15 @@ const owned_fish = "fish(number=one, owner=fish(number=one))"
 
 test "one sentence is made in little memory, though a word in it has several uses" {
   roles = ["a", "b", "c", "d", "e"].map(role => "{role}={owned_fish}").join(", ")
-  made = tasks.isolated(limits: small, () => {
+  made = tasks.isolated(limits: little_memory, () => {
     sentences.for_meaning(grammar_file.parse(five_things), parse_meaning("see({roles})"), 0)
   })
 
   expect made == ["bala di ".repeat(9) + "bala fēlu"]
 }
 
-fn response(grammar: Str, reply: Str) -> List<Text> {
-  tasks.isolated(limits: small, () => {
-    replies.describe(replies.interpret(grammar_file.parse(grammar), reply), reply)
-  })
-}
-
 test "one clash is found in little memory, though a word beside it has several uses" {
-  expect response(five_things, "bala di ".repeat(14) + "bala lūmo")[1..]
+  expect cheap_response(five_things, "bala di ".repeat(14) + "bala lūmo")[1..]
     == [`  object: the rule on line 9 calls for yes, but "lūmo" is no`]
 }
 
@@ -319,7 +314,7 @@ fn joined(count: Int, separator: Str, piece: fn(Int) -> Text) -> Text {
 test "one reading is found in little memory, though each of its words has three entries" {
   parts = joined(12, " ", at => "?x{at}:Noun")
   rule = "rule Sentence = {parts} means list({joined(12, ", ", at => "r{at}=?x{at}")})"
-  expect response(three_entries + rule, "bala ".repeat(12))[1..]
+  expect cheap_response(three_entries + rule, "bala ".repeat(12))[1..]
     == ["  {parse_meaning("list({joined(12, ", ", at => "r{at}=fish")})")}"]
 }
 
@@ -352,10 +347,10 @@ test "a long rule takes little memory, whatever it does with each part's feature
   list = "bala ".repeat(width + parts.count("Echo"))
   meaning = parse_meaning("list({asked.join(", ")})")
   expect tasks.isolated(
-    limits: small,
+    limits: little_memory,
     () => sentences.for_meaning(grammar_file.parse(text), meaning, 0),
   ) == ["{list}sel"]
-  expect response(text, "{list}sōl")[1..]
+  expect cheap_response(text, "{list}sōl")[1..]
     == [`  number: the rule on line 7 calls for one, but "sōl" is two`]
 }
 
@@ -369,9 +364,9 @@ test "a long rule takes little memory, however its words could be shared among i
   list = "bala di ".repeat(2 * width - 1) + "bala"
   meaning = parse_meaning("see({joined(width, ", ", at => "r{at}={owned_fish}")})")
   expect tasks.isolated(
-    limits: small,
+    limits: little_memory,
     () => sentences.for_meaning(grammar_file.parse(text), meaning, 0),
   ) == ["{list} fēlu"]
-  expect response(text, "{list} lūmo")[1..]
+  expect cheap_response(text, "{list} lūmo")[1..]
     == [`  object: the rule on line 9 calls for yes, but "lūmo" is no`]
 }

@@ -1,8 +1,8 @@
 import tasks
-import ./costs
 import ./grammar_file
 import ./notation { parse_template }
-import ./samples
+import ./testing/helpers { little_memory }
+import ./testing/samples
 
 fn drawn(all: Fillings, count: Int, seed: Int) -> List<Filling> {
   Draw { count: Nat.from_u64(u64(count)), seed: Nat.from_u64(u64(seed)) }.from(all, 1, 0)
@@ -35,7 +35,8 @@ test "ten of 54 million are drawn in little memory, and every blank varies" {
   grammar = grammar_file.parse(samples.large_text())
   template = parse_template(samples.someone_sees)
   seed = each(0..20)
-  kept = tasks.isolated(limits: costs.small, () => drawn(Fillings(grammar, template, 1), 10, seed))
+  kept =
+    tasks.isolated(limits: little_memory, () => drawn(Fillings(grammar, template, 1), 10, seed))
   expect template.blanks.map(blank => Set.of(kept.map(filling => copy filling.get(blank))).size)
     == [10, 3, 10, 3, 10, 3]
 }

@@ -6,7 +6,8 @@ import ./model
 import ./notation { parse_template }
 import ./plans
 import ./readings
-import ./samples { parse_meaning }
+import ./testing/helpers { parse_meaning }
+import ./testing/samples
 
 pub fn texts(template: Template, found: [Filling]) -> List<Text> {
   found.map(filling => "{templates.filled(template.pattern, filling)}")

@@ -1,11 +1,4 @@
-import scan
-import ./notation
-import ./samples { parse_meaning }
-
-fn pattern(text: Str) -> Pattern {
-  var input = scan.new(text)
-  notation.read_pattern(edit input)
-}
+import ./testing/helpers { parse_meaning, pattern }
 
 test "variables with one source take their values from the same meaning" {
   var forest = Forest()

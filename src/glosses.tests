@@ -1,7 +1,8 @@
 import random { Rng }
 import ./grammar_file
 import ./grammars { Mistake }
-import ./samples { parse_meaning }
+import ./testing/helpers { parse_meaning }
+import ./testing/samples
 
 // Each gloss's text is its position.
 fn chosen(glosses: [Str], meaning: Str) -> Text {

@@ -1,12 +1,8 @@
-import ./samples
+import ./testing/characters
+import ./testing/helpers { complaint }
 
+// What follows this begins on line 3.
 const declared = "feature number: one, two, many\nfeature tense: past, future\n"
-
-// Returns what's said about `text`, which begins on line 3.
-fn complaint(text: Str) -> Text {
-  _ = parse(declared + text) catch e { return "{e.line}: {e.message}" }
-  "none"
-}
 
 const sample = """
   word "Fīm  sa" Noun[number=many|two] means child  # a comment
@@ -81,24 +77,24 @@ fn expect_no_effect(change: fn(Str) -> Text) {
 }
 
 test "outside quotes, every kind of space is a plain one" {
-  spaces = samples.spaces()
+  spaces = characters.spaces()
   expect spaces.size == 18
   for space in spaces { expect_no_effect(text => text.replace(" ", space)) }
 }
 
 test "outside quotes, every invisible character is ignored, wherever it is" {
   set_time_limit(120s)
-  invisibles = samples.invisibles()
+  invisibles = characters.invisibles()
   expect invisibles.size > 4000
   for invisible in invisibles {
-    expect_no_effect(text => samples.interleaved(text, invisible))
+    expect_no_effect(text => characters.interleaved(text, invisible))
   }
 }
 
 // Has each kind of quoted text, with `extra` around each of its characters.
 fn with_quotes_holding(extra: Str) -> Grammar {
   [word, item, asked, gloss] = [" ba\u{304}la sa ", "lo", `The {x}.`, "a bird"].map(
-    text => "\"{samples.interleaved(text, extra)}\""
+    text => "\"{characters.interleaved(text, extra)}\""
   ) else panic("there are four")
   parse("""
     lesson one word {word} Noun means bird
@@ -113,7 +109,7 @@ test "inside quotes, any invisible character is accepted, and a direction contro
   direction_controls = "\u{61c}\u{200e}\u{200f}\u{202a}\u{202b}\u{202c}\u{202d}\u{202e}"
     + "\u{2066}\u{2067}\u{2068}\u{2069}"
   plain = with_quotes_holding("")
-  for invisible in samples.invisibles() {
+  for invisible in characters.invisibles() {
     expect (with_quotes_holding(invisible) == plain) == direction_controls.contains(invisible)
   }
 
@@ -121,7 +117,7 @@ test "inside quotes, any invisible character is accepted, and a direction contro
 }
 
 test "an invisible character doesn't join two line breaks into one" {
-  expect complaint("\r\u{200b}\nwrod")
+  expect complaint(declared + "\r\u{200b}\nwrod")
     == "5: expected feature, lesson, word, rule, exercise or gloss"
 }
 
@@ -147,7 +143,7 @@ test "a mistake in the notation is reported with its line" {
     ("rule A[tense=?x] = B[number=?x]", "3: one variable can't stand for both tense and number"),
     ("rule A[number=?n:one] = B[number=?n:two]", "3: no value of number is left for this variable"),
   )
-  expect complaint(text) == expected
+  expect complaint(declared + text) == expected
 }
 
 test "a listed name can be any feature's value, or a concept at any depth, anywhere in the file" {

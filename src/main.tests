@@ -1,8 +1,8 @@
 // These tests run the real main on a simulated machine.
 import tasks
 import server/scenarios { CommandResult, becomes_true, run_command, start_command, write_file }
-import ./costs
-import ./samples
+import ./testing/helpers { little_memory, parse_meaning }
+import ./testing/samples
 
 const way_count = 30
 
@@ -189,7 +189,7 @@ test "check lists the answers, unless an exercise has none" with scenarios {
 test "the lesson that a long list has to wait for is found in little memory" {
   grammar = grammar_file.parse(samples.lists_text)
   meaning = notation.parse_template("here(who={samples.birds_and("fish")})")
-  expect tasks.isolated(limits: costs.small, () => why_no_sentence(grammar, meaning, 1))
+  expect tasks.isolated(limits: little_memory, () => why_no_sentence(grammar, meaning, 1))
     == "There's no sentence for {meaning} until the lesson two."
 }
 
@@ -197,9 +197,9 @@ test "an exercise is refused in little memory, however many answers the earlier 
   possible = "exercise \"Here.\" means here(who={samples.birds_and("fish")})"
   (before, lesson) =
     each((Text(""), "two"), (possible, "two"), ("{possible} lesson three", "three"))
-  meaning = samples.parse_meaning("see(who={samples.birds_and("fish")})")
+  meaning = parse_meaning("see(who={samples.birds_and("fish")})")
   grammar = grammar_file.parse(samples.lists_text + "{before} exercise \"See.\" means {meaning}")
-  mistake: Mistake? = tasks.isolated(limits: costs.small, () => {
+  mistake: Mistake? = tasks.isolated(limits: little_memory, () => {
     _ = all_worksheets(grammar, none) catch e { return e }
     none
   })
@@ -225,7 +225,7 @@ fn dates() -> Grammar {
 test "a few dates are made in little memory" {
   grammar = dates()
   meaning = notation.parse_template("meet(Month=1, Day=8, Hour=9, Minute=?m:15|30|45)")
-  expect tasks.isolated(limits: costs.small, () => made_lines(grammar, meaning, 1)) == [
+  expect tasks.isolated(limits: little_memory, () => made_lines(grammar, meaning, 1)) == [
     "meet(Day=8, Hour=9, Minute=15, Month=1)",
     "  zu zMonth1 zDay8 zHour9 zMinute15",
     "meet(Day=8, Hour=9, Minute=30, Month=1)",
@@ -238,7 +238,7 @@ test "a few dates are made in little memory" {
 test "a worksheet of 20 dates is drawn in little memory" {
   grammar = dates()
   draw = Draw { count: Nat.from_u64(20), seed: default_seed }
-  sheets = tasks.isolated(limits: costs.small, () => all_worksheets(grammar, draw))
+  sheets = tasks.isolated(limits: little_memory, () => all_worksheets(grammar, draw))
   expect sheets[0].questions.size == 20
 }
 

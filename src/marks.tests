@@ -1,5 +1,6 @@
 import printf
-import ./samples
+import ./testing/characters
+import ./testing/samples
 import ./worksheets
 
 const right_reply = "zu dāsi sel bāla"
@@ -47,13 +48,13 @@ test "wrong answers are listed in order, each time that they're given" {
 
 test "a reply is listed as it was typed, without any kind of space at its ends" {
   typed = "ZU  lu\u{304}mo\u{a0}sel bāla?"
-  for space in samples.spaces() {
+  for space in characters.spaces() {
     expect report_on(["{space} {typed} {space}"])[3] == "    You wrote: {typed}"
   }
 }
 
 test "any kind of space between a reply's words is printed as a space" {
-  for space in samples.spaces() {
+  for space in characters.spaces() {
     shown = if space == "\t" { Text(" ") } else { space }
     line = report_on(["zu{space}lūmo {space}{space}sel bāla"])[3]
     expect printf.replace_control_chars(line)

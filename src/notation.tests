@@ -1,6 +1,7 @@
-import ./samples { parse_meaning }
+import ./testing/characters
+import ./testing/helpers { parse_meaning }
 
-fn complaint(text: Str) -> Text {
+fn error_message(text: Str) -> Text {
   _ = parse_template(text) catch e { return e.message }
   "none"
 }
@@ -18,9 +19,9 @@ test "long vowels count in a meaning's names too" {
 
 test "every kind of space in a meaning is a plain one, and invisible characters are ignored" {
   text = " see ( who = ba\u{304}la , tense = past ) "
-  spaces = samples.spaces() + ["\n", "\r", "\u{b}", "\u{c}", "\u{85}", "\u{2028}", "\u{2029}"]
+  spaces = characters.spaces() + ["\n", "\r", "\u{b}", "\u{c}", "\u{85}", "\u{2028}", "\u{2029}"]
   pasted = spaces.map(space => text.replace(" ", space))
-    + samples.invisibles().map(invisible => samples.interleaved(text, invisible))
+    + characters.invisibles().map(invisible => characters.interleaved(text, invisible))
   for meaning in pasted {
     expect "{parse_meaning(meaning)}" == "see(tense=past, who=bāla)"
   }
@@ -32,15 +33,15 @@ test "a space still ends a name, and a mistake's column counts only what can be 
 }
 
 test "a meaning can be nested 1,000 deep" {
-  expect complaint("a(b=".repeat(999) + "a" + ")".repeat(999)) == "none"
+  expect error_message("a(b=".repeat(999) + "a" + ")".repeat(999)) == "none"
 }
 
 test "a badly written meaning is refused" {
-  expect complaint("") == "expected a meaning"
-  expect complaint("see()") == "expected a role's name"
-  expect complaint("see(who=me") == "expected a comma or a closing bracket"
-  expect complaint("see(who=me, who=you)") == "the role who is given twice"
-  expect complaint("see(who=?who:)") == "expected a name for the blank"
-  expect complaint("a(b=".repeat(5000)) == "the meaning is nested too deeply"
+  expect error_message("") == "expected a meaning"
+  expect error_message("see()") == "expected a role's name"
+  expect error_message("see(who=me") == "expected a comma or a closing bracket"
+  expect error_message("see(who=me, who=you)") == "the role who is given twice"
+  expect error_message("see(who=?who:)") == "expected a name for the blank"
+  expect error_message("a(b=".repeat(5000)) == "the meaning is nested too deeply"
   expect parse_meaning("see you") fails _
 }

@@ -1,11 +1,4 @@
-import scan
-import ./notation
-import ./samples { parse_meaning }
-
-fn pattern(text: Str) -> Pattern {
-  var input = scan.new(text)
-  notation.read_pattern(edit input)
-}
+import ./testing/helpers { parse_meaning, pattern }
 
 fn bindings(pairs: [(Str, Str)]) -> Bindings {
   var all = Map<Text, Meaning>()

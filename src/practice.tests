@@ -1,5 +1,5 @@
 import ./grammar_file
-import ./samples
+import ./testing/samples
 import ./worksheets
 
 fn feedback(lesson: Size, index: Size, reply: Str) -> Feedback {

@@ -1,5 +1,5 @@
 import ./grammar_file
-import ./samples
+import ./testing/samples
 
 fn read_demo(text: Str) -> List<Text> { of_text(samples.demo(), text).map(meaning => "{meaning}") }
 

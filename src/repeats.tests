@@ -1,8 +1,8 @@
 import tasks
-import ./costs
 import ./grammar_file
 import ./meanings { Meaning }
 import ./sentences
+import ./testing/helpers { little_memory }
 
 const base = """
   feature number: one, two, many
@@ -70,7 +70,7 @@ test "rules that each change a feature of their own are judged in little memory"
   features = List.filled_by(16, at => "feature f{at}: off, on\n").join("")
   one_way = features + List.filled_by(16, at => switch(at, "off", "on")).join("")
   back = List.filled_by(16, at => switch(at, "on", "off")).join("")
-  tasks.isolated(limits: costs.small, () => {
+  tasks.isolated(limits: little_memory, () => {
     expect grammar_file.parse(base + one_way) succeeds
     expect is_endless(one_way + switch(5, "on", "off")) and is_endless(one_way + back)
   })

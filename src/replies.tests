@@ -1,12 +1,11 @@
 import random
 import ./grammar_file
-import ./samples
 import ./sentences
-
-fn answer(reply: Str) -> List<Text> { describe(interpret(samples.demo(), reply), reply) }
+import ./testing/helpers { parse_meaning, response }
+import ./testing/samples { demo_text }
 
 test "all readings are shown" {
-  expect answer("zu dāsi sōl bāla") == [
+  expect response(demo_text, "zu dāsi sōl bāla") == [
     "Understood in 2 ways:",
     "  sing(tense=past, who=bird(number=many))",
     "  sing(tense=past, who=bird(number=two))",
@@ -14,52 +13,51 @@ test "all readings are shown" {
 }
 
 test "a clash names the feature, both values and the learner's own words" {
-  expect answer("Zu dāsi Sel FĪM dōl.") == [
+  expect response(demo_text, "Zu dāsi Sel FĪM dōl.") == [
     "Unrecognized as it stands. In the closest fit, these features clash:",
     `  number: "Sel" calls for one, but "FĪM dōl" is two or many`,
   ]
 }
 
 test "a clash with a rule names its line" {
-  grammar = grammar_file.parse("""
+  grammar = """
     feature tense: past, future
     word "bo" Tense[tense=future]
     rule Sentence = Tense[tense=past] "lūmo" means slept
-    """)
-  expect describe(interpret(grammar, "bo lūmo"), "bo lūmo")[1]
+    """
+  expect response(grammar, "bo lūmo")[1]
     == `  tense: the rule on line 3 calls for past, but "bo" is future`
 }
 
 test "a word isn't blamed for a value that only the rule excludes" {
-  grammar = grammar_file.parse("""
+  grammar = """
     feature number: one, two, many
     word "sōl" Article[number=two|many]
     word "sel" Article[number=one]
     word "fīm" Noun[number=many]
     rule Sentence = Article[number=?n:one|two] Noun[number=?n] means ?n
-    """)
+    """
   (reply, source) = each(
     ("sōl fīm", `"sōl" with the rule on line 5 calls for two`),
     ("sel fīm", `"sel" calls for one`),
   )
-  expect describe(interpret(grammar, reply), reply)[1..]
-    == ["  number: {source}, but \"fīm\" is many"]
+  expect response(grammar, reply)[1..] == ["  number: {source}, but \"fīm\" is many"]
 }
 
 test "a word isn't blamed for a value that a rule around it excludes" {
-  grammar = grammar_file.parse("""
+  grammar = """
     feature number: one, two, many
     word "sōl" Article[number=two|many]
     word "fīm" Noun[number=many]
     rule Few[number=?n:one|two] = Article[number=?n]
     rule Sentence = Few[number=?n] Noun[number=?n] means ?n
     rule Sentence = Noun[number=?n] Few[number=?n] means ?n
-    """)
+    """
   (reply, clash) = each(
     ("sōl fīm", `"sōl" (by the rule on line 4) calls for two, but "fīm" is many`),
     ("fīm sōl", `"fīm" calls for many, but "sōl" (by the rule on line 4) is two`),
   )
-  expect describe(interpret(grammar, reply), reply)[1..] == ["  number: {clash}"]
+  expect response(grammar, reply)[1..] == ["  number: {clash}"]
 }
 
 test "of the rules around a word, just those that account for its values are named" {
@@ -69,18 +67,17 @@ test "of the rules around a word, just those that account for its values are nam
     ("?n:a|b|c", "?n:b|d", `"sōl" (by the rules on lines 3 and 4) is b`),
     ("?n:a|b|c", "?n:b", `"sōl" (by the rule on line 4) is b`),
   )
-  grammar = grammar_file.parse("""
+  grammar = """
     feature f: a, b, c, d
     word "sōl" Word[f=b|c|d]
     rule Inner[f={inner}] = Word[f=?n]
     rule Outer[f={outer}] = Inner[f=?n]
     rule Sentence = Outer[f=a] means yes
-    """)
-  expect describe(interpret(grammar, "sōl"), "sōl")[1..]
-    == ["  f: the rule on line 5 calls for a, but {found}"]
+    """
+  expect response(grammar, "sōl")[1..] == ["  f: the rule on line 5 calls for a, but {found}"]
 }
 
-const two_lessons = """
+const bo_in_two_tenses = """
   feature tense: past, present, future
   lesson one
   word "bo" Tense[tense=future]
@@ -92,18 +89,14 @@ const two_lessons = """
   word "bo" Tense[tense=present]
   """
 
-fn clash_lines(grammar: Str, reply: Str) -> List<Text> {
-  copy describe(interpret(grammar_file.parse(grammar), reply), reply)[1..]
-}
-
 test "a word calls for the values of both of its entries" {
-  expect clash_lines(two_lessons, "bo lūmo dil")
+  expect response(bo_in_two_tenses, "bo lūmo dil")[1..]
     == [`  tense: "bo" calls for present or future, but "dil" is past`]
 }
 
 test "a word's later entry stays out of the earlier lesson's sentences" {
-  grammar = grammar_file.parse(two_lessons)
-  meaning = samples.parse_meaning("sleep(tense=present, when=now)")
+  grammar = grammar_file.parse(bo_in_two_tenses)
+  meaning = parse_meaning("sleep(tense=present, when=now)")
   expect sentences.for_meaning(grammar, meaning, 1).is_empty()
   expect sentences.for_meaning(grammar, meaning, 2) == ["bo lūmo sōs"]
 }
@@ -118,14 +111,14 @@ test "a word with two entries is narrowed by the next one, as if it had one" {
     rule Sentence = Article[number=?n] ?x:Noun[number=?n] ?q:Quality[number=?n]
       means ?x(number=?n, quality=?q)
     """
-  expect clash_lines(grammar, "sel fīm dōl")
+  expect response(grammar, "sel fīm dōl")[1..]
     == [`  number: "sel" with "fīm" calls for two, but "dōl" is one`]
 }
 
 // Returns the values that a clash gives for "vel sa", when a rule calls for d.
 fn values_shown(entries: [Str]) -> Text {
   features = "feature f: a, b, c, d feature g: x, y rule Sentence = ?w:W[f=d] means ?w\n"
-  [line] = clash_lines(features + entries.join("\n"), "vel sa") else panic("there's one clash")
+  [_, line] = response(features + entries.join("\n"), "vel sa") else panic("there's one clash")
   line.trim_prefix(`  f: the rule on line 1 calls for d, but "vel sa" is `)
 }
 
@@ -159,7 +152,7 @@ test "a word whose entries differ in two features is shown with just one of them
     word "fim" Noun[number=two, class=o] means child
     rule Sentence = Article[number=?n, class=?c] ?x:Noun[number=?n, class=?c] means ?x(number=?n)
     """
-  expect clash_lines(grammar, "sōl fim") == [`  number: "sōl" calls for many, but "fim" is one`]
+  expect response(grammar, "sōl fim")[1..] == [`  number: "sōl" calls for many, but "fim" is one`]
 }
 
 test "entries that differ in more than one feature's values stay separate" {
@@ -175,19 +168,19 @@ test "entries that differ in more than one feature's values stay separate" {
 }
 
 test "a word without its long mark isn't the word" {
-  expect answer("zu Lumo vi lumo zavi") == [
+  expect response(demo_text, "zu Lumo vi lumo zavi") == [
     "Unrecognized: this grammar doesn't cover the reply, so it can't judge it.",
     `  Not in the grammar: "Lumo", "zavi"`,
   ]
 }
 
 test "a colon isn't a long mark, and single quotes are part of the words that they touch" {
-  expect answer("zu dāsi sel bala:") == answer("zu dāsi sel bala")
-  expect answer("‘zu lūmo vi’")[1..] == [`  Not in the grammar: "‘zu", "vi’"`]
+  expect response(demo_text, "zu dāsi sel bala:") == response(demo_text, "zu dāsi sel bala")
+  expect response(demo_text, "‘zu lūmo vi’")[1..] == [`  Not in the grammar: "‘zu", "vi’"`]
 }
 
 test "known words in an unknown order are just unrecognized" {
-  expect answer(each("vi lūmo zu", "vel", "?"))
+  expect response(demo_text, each("vi lūmo zu", "vel", "?"))
     == ["Unrecognized: this grammar doesn't cover the reply, so it can't judge it."]
 }
 
@@ -203,7 +196,7 @@ table DemoWord | text: Str {
 }
 
 test "no reply is called wrong" (reply: List<DemoWord>) {
-  said = answer(reply.map(word => word.text).join(" ")).join("\n").lower_ascii()
+  said = response(demo_text, reply.map(word => word.text).join(" ")).join("\n").lower_ascii()
   expect said.starts_with("understood") or said.starts_with("unrecognized")
   expect not ["wrong", "incorrect", "mistake", "error", "invalid"].any(word => said.contains(word))
 }

@@ -1,7 +1,8 @@
 import printf
 import ./grammar_file
 import ./replies
-import ./samples { parse_meaning }
+import ./testing/helpers { parse_meaning }
+import ./testing/samples
 
 fn make_demo(meaning: Str) -> List<Text> {
   demo = samples.demo()

@@ -1,5 +1,6 @@
-import ./grammar_file
+import ./testing/helpers { complaint }
 
+// What follows this begins on line 5.
 const base = """
   feature number: one, two
   word "bala" Noun[number=one] means fish
@@ -8,17 +9,9 @@ const base = """
 
   """
 
-// Returns what's said about `text`, which begins on line 5.
-fn complaint(text: Str) -> Text { complaint_alone(base + text) }
-
-fn complaint_alone(text: Str) -> Text {
-  _ = grammar_file.parse(text) catch e { return "{e.line}: {e.message}" }
-  "none"
-}
-
 test "a grammar needs sentences that mean something" {
-  expect complaint_alone("") == "1: no rule makes a Sentence"
-  expect complaint_alone("\nword \"zu\" Sentence") == "2: a Sentence needs a meaning"
+  expect complaint("") == "1: no rule makes a Sentence"
+  expect complaint("\nword \"zu\" Sentence") == "2: a Sentence needs a meaning"
 }
 
 test "a rule that couldn't run both ways is refused" {
@@ -38,20 +31,20 @@ test "a rule that couldn't run both ways is refused" {
       "?n is used only once, so nothing agrees with it",
     ),
   )
-  expect complaint(text) == "5: {expected}"
+  expect complaint(base + text) == "5: {expected}"
 }
 
 test "rules that could repeat forever are refused" {
   reason = "no feature stops the endless repeating"
-  expect complaint("rule Noun = ?x:Noun means big(of=?x)")
+  expect complaint(base + "rule Noun = ?x:Noun means big(of=?x)")
     == "5: rules can make Noun from Noun without adding a word, so a reply could have endless readings: {reason}"
   endless = "without adding to its meaning, so a meaning could have endless sentences: {reason}"
-  expect complaint(`rule Article = Article "lo"`)
+  expect complaint(base + `rule Article = Article "lo"`)
     == "5: rules can make Article from Article {endless}"
-  expect complaint(`rule Noun = "lo" ?x:Sentence means ?x`)
+  expect complaint(base + `rule Noun = "lo" ?x:Sentence means ?x`)
     == "5: rules can make Noun from Sentence from Noun {endless}"
 }
 
 test "a rule may repeat if it adds both words and meaning" {
-  expect complaint(`rule Noun = ?x:Noun "lo" ?y:Noun means ?x(owner=?y)`) == "none"
+  expect complaint(base + `rule Noun = ?x:Noun "lo" ?y:Noun means ?x(owner=?y)`) == "none"
 }

@@ -1,4 +1,5 @@
 import unicode
+import ./testing/characters
 
 test "capitals, spacing and punctuation don't matter" {
   expect keys("  Zu LŪMO,\u{a0}“sel”\tbāla?! ") == ["zu", "lūmo", "sel", "bāla"]
@@ -36,16 +37,11 @@ test "apostrophes and hyphens are part of a word" {
 }
 
 test "no invisible character changes the words, wherever it is" {
-  letters = "zu - ba\u{304}la.".char_list().map(letter => "{letter}")
-  var invisible_count = 0
-  for code in 0..0x110000 {
-    invisible = Char.of(u32(code)) else continue
-    if not unicode.is_default_ignorable(invisible) { continue }
-    expect keys("{invisible}" + letters.join("{invisible}") + "{invisible}") == ["zu", "bāla"]
-    invisible_count += 1
+  invisibles = characters.invisibles()
+  expect invisibles.size > 4000
+  for invisible in invisibles {
+    expect keys(characters.interleaved("zu - ba\u{304}la.", invisible)) == ["zu", "bāla"]
   }
-
-  expect invisible_count > 4000
 }
 
 test "a word is shown as it was typed" {

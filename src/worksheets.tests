@@ -1,5 +1,5 @@
 import ./grammar_file
-import ./samples
+import ./testing/samples
 
 test "an answer key has each lesson's own answers, and their other readings" {
   grammar = grammar_file.parse("""

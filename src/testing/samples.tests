@@ -1,15 +1,10 @@
 // Grammars and meanings that several modules' tests use.
-import unicode
-import ./grammar_file
-import ./grammars { Grammar }
-import ./meanings { Meaning }
-import ./notation
+import ../grammar_file
+import ../grammars { Grammar }
 
-pub fn parse_meaning(text: Str) -> Meaning {
-  notation.parse_template(text).complete_meaning() else panic("it has no blanks")
-}
+pub const demo_text: Str = embed "../../demo.grammar"
 
-pub const demo_text: Str = embed "../demo.grammar"
+pub fn demo() -> Grammar { grammar_file.parse(demo_text) }
 
 // A list of 20 birds has over three billion wordings here. An exercise added to it is on line 13.
 pub const lists_text = """
@@ -32,29 +27,6 @@ pub const lists_text = """
 pub fn birds_and(last: Str) -> Text {
   "and(first=".repeat(19) + "bird" + ", second=bird)".repeat(18) + ", second={last})"
 }
-
-fn characters_where(is_wanted: fn(Char) -> Bool) -> List<Text> {
-  var found = List<Text>()
-  for code in 0..0x110000 {
-    if Char.of(u32(code)) is some(c) and is_wanted(c) { found.push("{c}") }
-  }
-
-  found
-}
-
-// All of Unicode's spaces, apart from its line breaks.
-pub fn spaces() -> List<Text> {
-  characters_where(c => c == '\t' or unicode.category(c).label == "Zs")
-}
-
-pub fn invisibles() -> List<Text> { characters_where(c => unicode.is_default_ignorable(c)) }
-
-// Puts `extra` before and after each character.
-pub fn interleaved(text: Str, extra: Str) -> Text {
-  extra + text.char_list().map(c => "{c}{extra}").join("")
-}
-
-pub fn demo() -> Grammar { grammar_file.parse(demo_text) }
 
 // "Someone sees something", which has 54 million fillings in `large_text`.
 pub const someone_sees = "?v(tense=?t, who=?x(number=?n), what=?y(number=?m))"
