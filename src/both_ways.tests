@@ -4,7 +4,11 @@ import ./clashes
 import ./grammar_file
 import ./grammars { Grammar }
 import ./meanings { Meaning, Role }
-import ./model { Construct, Facts, Toy }
+import ./model/random_toys { Construct, random_toy, relies_on }
+import ./model/toy_clashes { fits_of, joinings_of, values_by_entry }
+import ./model/toy_sentences { all_short_texts, max_words, sentences_of, texts_of }
+import ./model/toy_soundness { is_sound }
+import ./model/toys { Facts, Toy }
 import ./plans
 import ./readings
 import ./replies
@@ -20,8 +24,8 @@ const max_short_readings = 150
 pub fn accepted_grammar(seed: Int) -> (Toy, Grammar) {
   var rng = random.new(seed)
   loop {
-    toy = Toy.random(edit rng)
-    if toy.is_sound() and toy.sentences(longest: 3).size <= max_short_readings {
+    toy = random_toy(edit rng)
+    if is_sound(toy) and sentences_of(toy, longest: 3).size <= max_short_readings {
       return (toy, grammar_file.parse(toy.written()))
     }
   }
@@ -60,9 +64,9 @@ pub fn near_misses(meaning: Meaning) -> List<Meaning> {
 // Returns how many pairs of a sentence and a meaning were compared.
 fn compare_with_model(seed: Int) -> Int {
   (toy, grammar) = accepted_grammar(seed)
-  expected = toy.sentences()
+  expected = sentences_of(toy)
   var read = List<(Text, Facts)>(), meanings = Set<Meaning>()
-  for text in model.all_short_texts() {
+  for text in all_short_texts() {
     for meaning in readings.of_text(grammar, text) {
       read.push((text, facts_of(meaning)))
       meanings.add(meaning)
@@ -82,11 +86,11 @@ fn compare_with_model(seed: Int) -> Int {
 
   // The first four lessons have only words, so the fourth stands for them all.
   for last_lesson in 4..=grammar.lessons.size {
-    taught = toy.up_to_lesson(last_lesson).sentences().keys().group_by(pair => copy pair.1)
+    taught = sentences_of(toy.up_to_lesson(last_lesson)).keys().group_by(pair => copy pair.1)
     for meaning in meanings {
       made = sentences.for_meaning(grammar, meaning, last_lesson)
       expect plans.has_sentence(grammar, meaning, last_lesson) == not made.is_empty()
-      expect made.filter(text => text.words().count() <= model.max_words).sorted()
+      expect made.filter(text => text.words().count() <= max_words).sorted()
         == (taught.get(facts_of(meaning)) else []).map(pair => copy pair.0).sorted()
     }
   }
@@ -103,8 +107,8 @@ test "both directions find just what the model does" {
 test "a grammar is refused just when the model finds fault with it" {
   var rng = random.new(0), accepted_count = 0
   for _ in 0..1000 {
-    toy = Toy.random(edit rng)
-    if toy.is_sound() {
+    toy = random_toy(edit rng)
+    if is_sound(toy) {
       expect grammar_file.parse(toy.written()) succeeds
       accepted_count += 1
     } else {
@@ -118,7 +122,7 @@ test "a grammar is refused just when the model finds fault with it" {
 test "the random grammars' sentences use each part of the notation" {
   set_time_limit(120s)
   toys = List.filled_by(grammar_count, seed => accepted_grammar(seed).0)
-  for construct in Construct.all { expect toys.count(toy => toy.relies_on(construct)) >= 10 }
+  for construct in Construct.all { expect toys.count(toy => relies_on(toy, construct)) >= 10 }
 }
 
 test "features clash just when they're all that keeps the words from fitting" {
@@ -126,9 +130,9 @@ test "features clash just when they're all that keeps the words from fitting" {
   var clash_count = 0
   for seed in 0..grammar_count {
     (toy, grammar) = accepted_grammar(seed)
-    agreeing = toy.without_meanings().texts()
-    shaped = toy.without_meanings().without_features().texts()
-    for text in model.all_short_texts() {
+    agreeing = texts_of(toy.without_meanings())
+    shaped = texts_of(toy.without_meanings().without_features())
+    for text in all_short_texts() {
       has_clash = not clashes.fewest(grammar, words.keys(text)).is_empty()
       expect has_clash == (shaped.has(text) and not agreeing.has(text))
       if has_clash { clash_count += 1 }
@@ -143,11 +147,11 @@ fn grammars_for_clashes() -> List<(Toy, Grammar)> {
   var rng = random.new(0), all = List<(Toy, Grammar)>()
   for seed in 0..grammar_count {
     (toy, grammar) = accepted_grammar(seed)
-    larger = toy.with_more_entries(edit rng)
+    larger = random_toys.with_more_entries(toy, edit rng)
     all.push((toy, grammar))
 
     // A new entry's values may let a rule repeat.
-    if larger.is_sound() {
+    if is_sound(larger) {
       all.push((larger, grammar_file.parse(larger.written())))
     } else {
       expect grammar_file.parse(larger.written()) fails _
@@ -161,12 +165,12 @@ test "the clashes shown are those of a closest fit, with its own words and value
   set_time_limit(120s)
   var choice_count = 0
   for (toy, grammar) in grammars_for_clashes() {
-    joinings = toy.joinings()
-    for text in model.all_short_texts() {
+    joinings = joinings_of(toy)
+    for text in all_short_texts() {
       verdict = replies.interpret(grammar, text)
       var closest = List<List<Text>>(), has_choice = false
       for joined in joinings {
-        fits = joined.fits("Sentence", text.words().map(word => Text(word)))
+        fits = fits_of(joined, "Sentence", text.words().map(word => Text(word)))
         fewest = fits.map(fit => fit.clashes.size).min() else 0
         expect (verdict is :clashed(_)) == (fewest > 0)
         closest.append(fits.map(fit => copy fit.clashes).filter(lines => lines.size == fewest))
@@ -187,8 +191,8 @@ test "a word is shown with all of its values, apart from those that a named rule
   set_time_limit(120s)
   var word_count = 0
   for (toy, grammar) in grammars_for_clashes() {
-    joinings = toy.joinings()
-    for text in model.all_short_texts() {
+    joinings = joinings_of(toy)
+    for text in all_short_texts() {
       verdict = replies.interpret(grammar, text)
       if verdict is not :clashed(_) { continue }
       for line in replies.describe(verdict, text)[1..] {
@@ -198,7 +202,7 @@ test "a word is shown with all of its values, apart from those that a named rule
           if quoted.contains(" ") { continue }
           named_lines = words.keys(said).filter_map(word => word.to_int())
           expect joinings
-            .flat_map(joined => joined.values_by_entry(quoted, feature, named_lines))
+            .flat_map(joined => values_by_entry(joined, quoted, feature, named_lines))
             .any(values => values.all(value => words.keys(said).has(value)))
           word_count += 1
         }
@@ -214,8 +218,8 @@ test "a reply gets the same response when a word's values are split among severa
   var rng = random.new(0), clash_count = 0
   for seed in 0..grammar_count {
     (toy, grammar) = accepted_grammar(seed)
-    split = grammar_file.parse(toy.with_entries_split(edit rng).written())
-    for text in model.all_short_texts() {
+    split = grammar_file.parse(random_toys.with_entries_split(toy, edit rng).written())
+    for text in all_short_texts() {
       verdict = replies.interpret(grammar, text)
       expect replies.describe(replies.interpret(split, text), text)
         == replies.describe(verdict, text)

@@ -2,7 +2,7 @@ import random { Rng }
 import ./both_ways
 import ./grammar_file
 import ./meanings { Meaning }
-import ./model
+import ./model/toy_sentences { all_short_texts }
 import ./notation { parse_template }
 import ./plans
 import ./readings
@@ -76,7 +76,7 @@ pub fn for_each_trial(check: fn(Trial)) {
   var rng = random.new(0)
   for seed in 0..both_ways.grammar_count {
     (_, grammar) = both_ways.accepted_grammar(seed)
-    meanings = model.all_short_texts().flat_map(text => readings.of_text(grammar, text))
+    meanings = all_short_texts().flat_map(text => readings.of_text(grammar, text))
     for _ in 0..20 {
       var meaning = rng.choice(meanings) else break
       if rng.chance(0.2) { meaning = rng.sample(both_ways.near_misses(meaning), 1)[0] }
