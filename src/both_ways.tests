@@ -3,7 +3,7 @@ import random
 import ./clashes
 import ./grammar_file
 import ./grammars { Grammar }
-import ./meanings { Meaning, Role }
+import ./meanings { Meaning }
 import ./model/random_toys { Construct, random_toy, relies_on }
 import ./model/toy_clashes { fits_of, joinings_of, values_by_entry }
 import ./model/toy_sentences { all_short_texts, max_words, sentences_of, texts_of }
@@ -13,52 +13,13 @@ import ./plans
 import ./readings
 import ./replies
 import ./sentences
+import ./testing/trials { accepted_grammar, grammar_count, near_misses }
 import ./words
-
-pub const grammar_count = 300
-
-// The limit is on sentences of up to three words. A few grammars go far past it, and have so many
-// readings for four words that comparing them would take minutes.
-const max_short_readings = 150
-
-pub fn accepted_grammar(seed: Int) -> (Toy, Grammar) {
-  var rng = random.new(seed)
-  loop {
-    toy = random_toy(edit rng)
-    if is_sound(toy) and sentences_of(toy, longest: 3).size <= max_short_readings {
-      return (toy, grammar_file.parse(toy.written()))
-    }
-  }
-}
 
 fn facts_of(meaning: Meaning, path: Str = "") -> Facts {
   var facts: Facts = [(Text(path), meaning.concept)]
   for role in meaning.roles { facts.append(facts_of(role.filler, "{path}/{role.name}")) }
   facts.sorted()
-}
-
-// The meanings that differ from this one by a concept, or by a role that's missing or added.
-pub fn near_misses(meaning: Meaning) -> List<Meaning> {
-  var near = ["k", "x", "y"].map(concept => {
-    var renamed = Meaning(concept)
-    for role in meaning.roles { _ = renamed.add_role(role) }
-    renamed
-  })
-
-  var longer = meaning
-  if longer.add_role(Role { name: "p", filler: Meaning("x") }) { near.push(longer) }
-  for role in meaning.roles {
-    var shorter = meaning
-    _ = shorter.remove_role(role.name)
-    near.push(shorter)
-    for filler in near_misses(role.filler) {
-      var changed = shorter
-      _ = changed.add_role(Role { name: role.name, filler })
-      near.push(changed)
-    }
-  }
-
-  near
 }
 
 // Returns how many pairs of a sentence and a meaning were compared.

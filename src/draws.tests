@@ -1,8 +1,9 @@
 import tasks
 import ./grammar_file
 import ./notation { parse_template }
-import ./testing/helpers { little_memory }
+import ./testing/helpers { filled_texts, little_memory }
 import ./testing/samples
+import ./testing/trials { for_each_trial }
 
 fn drawn(all: Fillings, count: Int, seed: Int) -> List<Filling> {
   Draw { count: Nat.from_u64(u64(count)), seed: Nat.from_u64(u64(seed)) }.from(all, 1, 0)
@@ -11,12 +12,12 @@ fn drawn(all: Fillings, count: Int, seed: Int) -> List<Filling> {
 test "a draw keeps that many different fillings in their order, or all if there are fewer" {
   set_time_limit(120s)
   var seed = 0
-  fillings.for_each_trial(trial => {
+  for_each_trial(trial => {
     template = parse_template(trial.text)
     all = Fillings(trial.grammar, template, trial.lesson)
     for count in [1, 2, 5, 100] {
       seed += 1
-      kept = fillings.texts(template, drawn(all, count, seed))
+      kept = filled_texts(template, drawn(all, count, seed))
       expect kept.size == min(count, trial.expected.size)
       expect kept == trial.expected.filter(text => kept.has(text))
     }
@@ -27,8 +28,8 @@ test "any question can be drawn" {
   template = parse_template("?v(tense=?t, who=?x(number=?n))")
   all = Fillings(samples.demo(), template, 2)
   var seen = Set<Text>()
-  for seed in 0..1000 { seen.extend(fillings.texts(template, drawn(all, 1, seed))) }
-  expect seen.size == 78 and seen == Set.of(fillings.texts(template, all.all()))
+  for seed in 0..1000 { seen.extend(filled_texts(template, drawn(all, 1, seed))) }
+  expect seen.size == 78 and seen == Set.of(filled_texts(template, all.all()))
 }
 
 test "ten of 54 million are drawn in little memory, and every blank varies" {

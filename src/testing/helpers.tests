@@ -6,6 +6,7 @@ import ../meanings { Meaning }
 import ../notation
 import ../patterns { Pattern }
 import ../replies
+import ../templates { Filling, Template }
 
 pub fn parse_meaning(text: Str) -> Meaning {
   notation.parse_template(text).complete_meaning() else panic("it has no blanks")
@@ -14,6 +15,10 @@ pub fn parse_meaning(text: Str) -> Meaning {
 pub fn pattern(text: Str) -> Pattern {
   var input = scan.new(text)
   notation.read_pattern(edit input)
+}
+
+pub fn filled_texts(template: Template, found: [Filling]) -> List<Text> {
+  found.map(filling => "{templates.filled(template.pattern, filling)}")
 }
 
 // The line and the message with which a grammar is refused, or "none".
