@@ -5,7 +5,8 @@ import tasks
 import ./draws { Draw }
 import ./fillings { Fillings }
 import ./grammar_file
-import ./grammars { Grammar }
+import ./grammars { Grammar, Mistake }
+import ./making
 import ./notation { parse_template }
 import ./readings
 import ./sentences
@@ -113,9 +114,31 @@ test "a long list that has no sentence is refused in little memory" {
   expect made.is_empty()
 }
 
+test "the lesson that a long list has to wait for is found in little memory" {
+  grammar = grammar_file.parse(samples.lists_text)
+  meaning = parse_template("here(who={samples.birds_and("fish")})")
+  expect tasks.isolated(limits: little_memory, () => making.why_no_sentence(grammar, meaning, 1))
+    == "There's no sentence for {meaning} until the lesson two."
+}
+
+test "an exercise is refused in little memory, however many answers the earlier ones have" {
+  possible = "exercise \"Here.\" means here(who={samples.birds_and("fish")})"
+  (before, lesson) =
+    each((Text(""), "two"), (possible, "two"), ("{possible} lesson three", "three"))
+  meaning = parse_meaning("see(who={samples.birds_and("fish")})")
+  grammar = grammar_file.parse(samples.lists_text + "{before} exercise \"See.\" means {meaning}")
+  mistake: Mistake? = tasks.isolated(limits: little_memory, () => {
+    _ = worksheets.for_all_lessons(grammar, none) catch e { return e }
+    none
+  })
+
+  expect mistake
+    == Mistake { line: 13, message: "the lessons up to {lesson} have no sentence for {meaning}" }
+}
+
 // Each thing in a list of birds has three wordings, which differ in their class. Only "ba" is
 // plain.
-const birds = """
+const birds_and_whale = """
   feature class: a, i, u
   feature style: plain, fancy
   feature size: small, large
@@ -161,7 +184,7 @@ fn random_grouping(edit rng: Rng, things: [Text]) -> (Text, Text) {
 
 fn birds_grammar(has_style: Bool) -> Grammar {
   lists = List.filled_by(19, index => rule_for_list(index + 2, has_style)).join("")
-  grammar_file.parse(birds + lists + fish)
+  grammar_file.parse(birds_and_whale + lists + fish)
 }
 
 type Position = Int where 0 <= it < 20
@@ -263,6 +286,40 @@ test "features that a phrase carries take little memory, however they reach the 
     expect draw.from(Fillings(grammar, parse_template("?v({all})"), 0), 0, 0).size == 3
     expect Fillings(grammar, parse_template("part({all})"), 0).is_empty()
   })
+}
+
+const date = "Month=?a, Day=?b, Hour=?c, Minute=?d"
+
+fn dates() -> Grammar {
+  parts = [("Month", 12), ("Day", 31), ("Hour", 24), ("Minute", 60)]
+  grammar_file.parse(
+    parts.map(part => samples.numbered_words(part.0, part.1)).join("") + """
+      rule Date[{date}] = Month[Month=?a] Day[Day=?b] Hour[Hour=?c] Minute[Minute=?d]
+      rule Sentence = "zu" Date[{date}] means meet({date})
+      lesson dates
+      exercise "We meet on \{b}/\{a} at \{c}.\{d}." means meet({date})
+      """
+  )
+}
+
+test "a few dates are made in little memory" {
+  grammar = dates()
+  meaning = parse_template("meet(Month=1, Day=8, Hour=9, Minute=?m:15|30|45)")
+  expect tasks.isolated(limits: little_memory, () => making.made_lines(grammar, meaning, 1)) == [
+    "meet(Day=8, Hour=9, Minute=15, Month=1)",
+    "  zu zMonth1 zDay8 zHour9 zMinute15",
+    "meet(Day=8, Hour=9, Minute=30, Month=1)",
+    "  zu zMonth1 zDay8 zHour9 zMinute30",
+    "meet(Day=8, Hour=9, Minute=45, Month=1)",
+    "  zu zMonth1 zDay8 zHour9 zMinute45",
+  ]
+}
+
+test "a worksheet of 20 dates is drawn in little memory" {
+  grammar = dates()
+  draw = Draw { count: Nat.from_u64(20), seed: Nat.from_u64(1) }
+  sheets = tasks.isolated(limits: little_memory, () => worksheets.for_all_lessons(grammar, draw))
+  expect sheets[0].questions.size == 20
 }
 
 // "di" joins two things in three ways, and also comes between a sentence's things.

@@ -5,15 +5,13 @@ import io
 import printf
 import system
 import ./draws { Draw }
-import ./fillings { Fillings }
 import ./grammar_file
 import ./grammars { Grammar, Mistake }
+import ./making
 import ./marks { Attempt }
 import ./notation
 import ./practice { Outcome }
 import ./replies
-import ./sentences
-import ./templates { Filling, Template }
 import ./worksheets { Question, Worksheet }
 
 // Makes practice sentences from meanings, and reads learners' replies, with one grammar.
@@ -111,7 +109,7 @@ fn make(grammar: Grammar, meaning_text: Str, lesson: Text?) -> u8 {
   claim show.calls.size <= 1
   claim if succeeds {
     asked = notation.parse_template(meaning_text)
-    all = made_lines(grammar, asked, last_lesson_for(grammar, lesson))
+    all = making.made_lines(grammar, asked, last_lesson_for(grammar, lesson))
     if all.is_empty() {
       show never called
     } else {
@@ -129,55 +127,14 @@ fn make(grammar: Grammar, meaning_text: Str, lesson: Text?) -> u8 {
   }
 
   last_lesson = last_lesson_for(grammar, lesson)
-  made = made_lines(grammar, template, last_lesson)
+  made = making.made_lines(grammar, template, last_lesson)
   if made.is_empty() {
-    io.print_error(why_no_sentence(grammar, template, last_lesson))
+    io.print_error(making.why_no_sentence(grammar, template, last_lesson))
     return 1
   }
 
   show(made)
   0
-}
-
-fn made_lines(grammar: Grammar, template: Template, last_lesson: Size) -> List<Text> {
-  // The lines have all the sentences for the meaning, or for each filling, and no others.
-  claim match template.complete_meaning() {
-    some(asked) => result == sentences.for_meaning(grammar, asked, last_lesson)
-    none => result == Fillings(grammar, template, last_lesson)
-      .all()
-      .flat_map(filling => filled_lines(grammar, template, filling, last_lesson))
-  }
-
-  match template.complete_meaning() {
-    some(meaning) => sentences.for_meaning(grammar, meaning, last_lesson)
-    none => Fillings(grammar, template, last_lesson)
-      .all()
-      .flat_map(filling => filled_lines(grammar, template, filling, last_lesson))
-  }
-}
-
-fn filled_lines(
-  grammar: Grammar,
-  template: Template,
-  filling: Filling,
-  last_lesson: Size,
-) -> List<Text> {
-  spec all =
-    sentences.for_meaning(grammar, templates.filled(template.pattern, filling), last_lesson)
-  claim result.size == all.size + 1
-  claim every index, sentence in all { result[index + 1] == "  {sentence}" }
-
-  meaning = templates.filled(template.pattern, filling)
-  made = sentences.for_meaning(grammar, meaning, last_lesson)
-  ["{meaning}"] + made.map(sentence => "  {sentence}")
-}
-
-fn why_no_sentence(grammar: Grammar, template: Template, last_lesson: Size) -> Text {
-  // A lesson can say all that the earlier ones can, so only a few have to be tried.
-  later = List.filled_by(grammar.lessons.size - last_lesson, index => last_lesson + index + 1)
-  first = later.partition_point(number => not fillings.exist(grammar, template, number))
-  number = later.get(first) else return "The grammar has no sentence for {template}."
-  "There's no sentence for {template} until the lesson {grammar.lessons[number - 1].name}."
 }
 
 fn read_reply(grammar: Grammar, reply: Str) -> u8 {
@@ -192,13 +149,9 @@ fn read_reply(grammar: Grammar, reply: Str) -> u8 {
   if verdict is :understood(_) { 0 } else { 1 }
 }
 
-fn all_worksheets(grammar: Grammar, draw: Draw?) -> List<Worksheet> {
-  worksheets.for_lessons(grammar, List.filled_by(grammar.lessons.size, index => index + 1), draw)
-}
-
 fn check(grammar: Grammar, options: Check) -> u8 {
   draw = draw_of(options.count, options.seed)
-  for sheet in all_worksheets(grammar, draw) { show(sheet.answer_key(grammar)) }
+  for sheet in worksheets.for_all_lessons(grammar, draw) { show(sheet.answer_key(grammar)) }
   show(["The grammar passed its checks."])
   0
 }
@@ -206,7 +159,7 @@ fn check(grammar: Grammar, options: Check) -> u8 {
 fn sheets_to_ask(grammar: Grammar, lesson: Text?, draw: Draw?) -> List<Worksheet> {
   sheets = match lesson {
     some(name) => worksheets.for_lessons(grammar, [lesson_number(grammar, name)], draw)
-    none => all_worksheets(grammar, draw)
+    none => worksheets.for_all_lessons(grammar, draw)
   }
 
   if sheets.all(sheet => sheet.questions.is_empty()) {

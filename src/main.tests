@@ -1,7 +1,5 @@
 // These tests run the real main on a simulated machine.
-import tasks
 import server/scenarios { CommandResult, becomes_true, run_command, start_command, write_file }
-import ./testing/helpers { little_memory, parse_meaning }
 import ./testing/samples
 
 const way_count = 30
@@ -184,62 +182,6 @@ test "check lists the answers, unless an exercise has none" with scenarios {
     expect run_command("check early")
       == refusal("the grammar, line 1: the lessons up to one have no sentence for yes")
   })
-}
-
-test "the lesson that a long list has to wait for is found in little memory" {
-  grammar = grammar_file.parse(samples.lists_text)
-  meaning = notation.parse_template("here(who={samples.birds_and("fish")})")
-  expect tasks.isolated(limits: little_memory, () => why_no_sentence(grammar, meaning, 1))
-    == "There's no sentence for {meaning} until the lesson two."
-}
-
-test "an exercise is refused in little memory, however many answers the earlier ones have" {
-  possible = "exercise \"Here.\" means here(who={samples.birds_and("fish")})"
-  (before, lesson) =
-    each((Text(""), "two"), (possible, "two"), ("{possible} lesson three", "three"))
-  meaning = parse_meaning("see(who={samples.birds_and("fish")})")
-  grammar = grammar_file.parse(samples.lists_text + "{before} exercise \"See.\" means {meaning}")
-  mistake: Mistake? = tasks.isolated(limits: little_memory, () => {
-    _ = all_worksheets(grammar, none) catch e { return e }
-    none
-  })
-
-  expect mistake
-    == Mistake { line: 13, message: "the lessons up to {lesson} have no sentence for {meaning}" }
-}
-
-const date = "Month=?a, Day=?b, Hour=?c, Minute=?d"
-
-fn dates() -> Grammar {
-  parts = [("Month", 12), ("Day", 31), ("Hour", 24), ("Minute", 60)]
-  grammar_file.parse(
-    parts.map(part => samples.numbered_words(part.0, part.1)).join("") + """
-      rule Date[{date}] = Month[Month=?a] Day[Day=?b] Hour[Hour=?c] Minute[Minute=?d]
-      rule Sentence = "zu" Date[{date}] means meet({date})
-      lesson dates
-      exercise "We meet on \{b}/\{a} at \{c}.\{d}." means meet({date})
-      """
-  )
-}
-
-test "a few dates are made in little memory" {
-  grammar = dates()
-  meaning = notation.parse_template("meet(Month=1, Day=8, Hour=9, Minute=?m:15|30|45)")
-  expect tasks.isolated(limits: little_memory, () => made_lines(grammar, meaning, 1)) == [
-    "meet(Day=8, Hour=9, Minute=15, Month=1)",
-    "  zu zMonth1 zDay8 zHour9 zMinute15",
-    "meet(Day=8, Hour=9, Minute=30, Month=1)",
-    "  zu zMonth1 zDay8 zHour9 zMinute30",
-    "meet(Day=8, Hour=9, Minute=45, Month=1)",
-    "  zu zMonth1 zDay8 zHour9 zMinute45",
-  ]
-}
-
-test "a worksheet of 20 dates is drawn in little memory" {
-  grammar = dates()
-  draw = Draw { count: Nat.from_u64(20), seed: default_seed }
-  sheets = tasks.isolated(limits: little_memory, () => all_worksheets(grammar, draw))
-  expect sheets[0].questions.size == 20
 }
 
 test "practice asks a lesson's exercises, and responds to each reply" with scenarios {

@@ -13,6 +13,10 @@ pub data Question { prompt: Text, meaning: Meaning, answers: List<Text> }
 
 pub data Worksheet { lesson: Text, questions: List<Question> }
 
+pub fn for_all_lessons(grammar: Grammar, draw: Draw?) -> List<Worksheet> {
+  for_lessons(grammar, List.filled_by(grammar.lessons.size, index => index + 1), draw)
+}
+
 // Answers can be costly, so none is made if any of the lessons' exercises has to be refused.
 pub fn for_lessons(grammar: Grammar, numbers: [Size], draw: Draw?) -> List<Worksheet> {
   for number in numbers {
