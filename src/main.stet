@@ -242,7 +242,7 @@ fn run(command: Command) -> u8 {
   }
 }
 
-fn main() -> u8 {
+pub fn main() -> u8 {
   command = cli.read<Command>("bothways") catch e { return cli.report(e) }
   run(command) catch e {
     message = match e {

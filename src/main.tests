@@ -1,6 +1,7 @@
 // These tests run the real main on a simulated machine.
 import server/scenarios { CommandResult, becomes_true, run_command, start_command, write_file }
 import ./testing/samples
+import ./testing/tool { refusal, with_tool }
 
 const way_count = 30
 
@@ -15,64 +16,9 @@ fn many_ways() -> Text {
     + numbered(number => "word \"zū00\" Sentence means m{number}")
 }
 
-fn with_tool(scene: fn()) {
-  scenarios.run(
-    main,
-    autostart: false,
-    files: [
-      ("demo", samples.demo_text),
-      ("tiny", `word "zu" Sentence means yes`),
-      ("early", `lesson one exercise "Yes!" means yes lesson two word "zu" Sentence means yes`),
-      ("many", many_ways()),
-      ("two", samples.two_lessons()),
-      ("broken", "\nword zu"),
-    ],
-    scene,
-  )
-}
-
-fn refusal(message: Str) -> CommandResult {
-  CommandResult { exit_code: 2, stderr: "bothways: {message}\n" }
-}
-
-test "check loads a grammar, or says why it can't" with scenarios {
-  with_tool(() => {
-    expect run_command("check tiny") == CommandResult { stdout: "The grammar passed its checks.\n" }
-    expect run_command("check absent") == refusal(`"absent": no such file or folder`)
-    expect run_command("check broken")
-      == refusal(`the grammar, line 2: expected some words in straight "quotes"`)
-  })
-}
-
-test "make prints the sentences for a meaning" with scenarios {
-  with_tool(() => {
-    expect run_command("make demo 'sleep(tense=past, who=we(number=two, listener=excluded))'")
-      == CommandResult { stdout: "zu lūmo dāvi\n" }
-    expect run_command("make demo 'sleep(tense=past)'") == CommandResult {
-      exit_code: 1,
-      stderr: "The grammar has no sentence for sleep(tense=past).\n",
-    }
-
-    expect run_command("make demo 'sleep(tense='")
-      == refusal("the meaning, column 13: expected a meaning")
-  })
-}
-
-test "read shows the meaning, or exits with 1" with scenarios {
-  with_tool(() => {
-    understood = CommandResult {
-      stdout: "Understood as:\n  sleep(tense=past, who=me(number=one))\n",
-    }
-
-    expect run_command("read demo 'Zu lūmo vi.'") == understood
-    expect run_command("read demo zu lūmo vi") == understood
-    expect run_command("read demo zu lūmo sel fīm").exit_code == 1
-    expect run_command("read demo zu lumo vi").exit_code == 1
-  })
-}
-
 test "each command prints every sentence and every reading" with scenarios {
   with_tool(() => {
+    write_file("many", many_ways())
     expect run_command("make many yes")
       == CommandResult { stdout: numbered(number => "zū{number}") }
 
@@ -123,64 +69,6 @@ test "a long mark is printed as the teachers or the learner typed it" with scena
     expect run_command("read tiny {long}").stdout.ends_with("grammar: \"{long}\"\n")
     expect run_command("read marked bala").exit_code == 1
     expect run_command("make marked bala").exit_code == 1
-  })
-}
-
-test "a pasted grammar and a pasted meaning make a sentence, with its own spaces" with scenarios {
-  with_tool(() => {
-    write_file(
-      "pasted",
-      """
-        feature\u{a0}number:\u{2003}one,\u{202f}two
-        lesson one
-        \u{a0}\u{a0}word\u{a0}"vel\u{a0}sā" Noun\u{200b}[number=two] means bi\u{ad}rd
-        rule Sentence =\u{3000}?x:Noun[number=?n] means ?x(number=?n,\u{a0}near=yes)
-        """,
-    )
-    expect run_command("make pasted 'bird(near=yes,\u{a0}number=\u{200b}two)'")
-      == CommandResult { stdout: "vel\u{a0}sā\n" }
-  })
-}
-
-test "a lesson is found by its name, if either was pasted with an invisible character"
-    with scenarios {
-  with_tool(() => {
-    (declared, asked) = (each("one", "o\u{ad}ne\u{fe0f}"), each("one", "o\u{ad}ne\u{fe0f}"))
-    write_file("pasted", "lesson {declared} word \"zu\" Sentence means yes")
-    expect run_command("make pasted yes --lesson {asked}") == CommandResult { stdout: "zu\n" }
-  })
-}
-
-test "a reply can't send control codes to the terminal" with scenarios {
-  with_tool(() => {
-    expect run_command("read demo 'a\u{1b}c'").stdout.ends_with("grammar: \"a\u{fffd}c\"\n")
-  })
-}
-
-test "make follows the order of the lessons" with scenarios {
-  with_tool(() => {
-    meaning = "sing(tense=past, who=me(number=one))"
-    expect run_command("make demo '{meaning}' --lesson pronouns")
-      == CommandResult { stdout: "zu dāsi vi\n" }
-    expect run_command("make demo '{meaning}' --lesson actions") == CommandResult {
-      exit_code: 1,
-      stderr: "There's no sentence for {meaning} until the lesson pronouns.\n",
-    }
-
-    expect run_command("make demo yes --lesson verbs") == refusal(
-      "there's no lesson called verbs. The grammar has actions, pronouns, objects, describing"
-    )
-    expect run_command("make tiny yes --lesson verbs")
-      == refusal("there's no lesson called verbs. The grammar has none")
-  })
-}
-
-test "check lists the answers, unless an exercise has none" with scenarios {
-  with_tool(() => {
-    expect run_command("check demo").stdout
-      .starts_with("Lesson actions\n  The bird sang.\n    zu dāsi sel bāla\n")
-    expect run_command("check early")
-      == refusal("the grammar, line 1: the lessons up to one have no sentence for yes")
   })
 }
 
@@ -238,68 +126,6 @@ test "each exercise is shown before its reply is awaited" with scenarios {
   })
 }
 
-test "make prints each filled-in meaning, and then its sentences" with scenarios {
-  with_tool(() => {
-    early = """
-      sleep(tense=past, who=bird(number=many))
-        zu lūmo sōl bāla
-      sleep(tense=past, who=bird(number=one))
-        zu lūmo sel bāla
-      sleep(tense=past, who=bird(number=two))
-        zu lūmo sōl bāla
-      sleep(tense=past, who=child(number=one))
-        zu lūmo sel fim
-
-      """
-    expect run_command("make two '?v(tense=?t, who=?x(number=?n))' --lesson one")
-      == CommandResult { stdout: early }
-
-    meaning = "sleep(who=?x:fish|bird(owner=child(number=?n:one|two), number=?n), tense=past)"
-    owned = """
-      sleep(tense=past, who=bird(number=one, owner=child(number=one)))
-        zu lūmo sel bāla za sel fim
-      sleep(tense=past, who=bird(number=two, owner=child(number=two)))
-        zu lūmo sōl bāla za sōl fīm
-      sleep(tense=past, who=fish(number=one, owner=child(number=one)))
-        zu lūmo sel bala za sel fim
-        zu lūmo sel sibo za sel fim
-      sleep(tense=past, who=fish(number=two, owner=child(number=two)))
-        zu lūmo sōl bala za sōl fīm
-        zu lūmo sōl sibo za sōl fīm
-
-      """
-    expect run_command("make two '{meaning}'") == CommandResult { stdout: owned }
-  })
-}
-
-test "make names the first later lesson that has a filling, if there is one" with scenarios {
-  with_tool(() => {
-    (meaning, lesson) = each(
-      ("sing(tense=?t, who=me(number=?n))", "pronouns"),
-      ("?v(tense=?t, what=?x(number=?n), who=?x(number=?n))", "objects"),
-      ("sing(tense=?t, who=?x(number=?n, quality=?q))", "describing"),
-    )
-    expect run_command("make demo '{meaning}' --lesson actions") == CommandResult {
-      exit_code: 1,
-      stderr: "There's no sentence for {meaning} until the lesson {lesson}.\n",
-    }
-
-    expect run_command("make demo '?v:see|we(tense=?t)' --lesson actions") == CommandResult {
-      exit_code: 1,
-      stderr: "The grammar has no sentence for ?v(tense=?t) with ?v:see|we.\n",
-    }
-  })
-}
-
-test "make refuses a listed name that the grammar doesn't have" with scenarios {
-  with_tool(() => {
-    name = each("chlid", "Bird", "bāla", "number", "Noun", "who")
-    expect run_command("make two 'sleep(tense=past, who=?x:bird|{name}(number=one))'") == refusal(
-      "the meaning: ?x lists {name}, which isn't a feature's value, or a word's or rule's concept"
-    )
-  })
-}
-
 test "an exercise with no filling only stops a command that would ask it" with scenarios {
   with_tool(() => {
     write_file(
@@ -350,95 +176,6 @@ test "a misspelled name or role in a gloss stops every command" with scenarios {
     write_file("g", samples.two_lessons("{exercise} gloss \"two birds\"\n means {meaning}"))
     command = each("check g", "worksheet g", "practice g", "read g zu", "make g bird")
     expect run_command(command) == refusal("the grammar, line 12: the gloss has {message}")
-  })
-}
-
-test "check lists each question under its glossed prompt" with scenarios {
-  with_tool(() => {
-    second = """
-      exercise "The \{x} \{v}." means ?v(tense=present, who=?x:child(number=?n))
-      gloss "are sleeping" means sleep(tense=present)
-      gloss "is sleeping" means sleep(tense=present, who=?any(number=one))
-      gloss "two children" means child(number=two)
-      gloss "children" means child(number=?n:two|many)
-      gloss "bird's child" means child(number=one, owner=bird)
-      """
-    expected = """
-      Lesson one
-      Lesson two
-        The children are sleeping.
-          vel lūmo sōl fīm
-            also reads as sleep(tense=present, who=child(number=two))
-        The child is sleeping.
-          vel lūmo sel fim
-        The two children are sleeping.
-          vel lūmo sōl fīm
-            also reads as sleep(tense=present, who=child(number=many))
-      The grammar passed its checks.
-
-      """
-    write_file("g", samples.two_lessons("", second))
-    expect run_command("check g") == CommandResult { stdout: expected }
-  })
-}
-
-test "a worksheet numbers its questions through the lessons, and then answers them" with scenarios {
-  with_tool(() => {
-    first = """
-      exercise "The \{x} \{v}." means ?v(tense=?t, who=?x:bird|child|fish(number=?n:one|two))
-      exercise "Say \{this}: many birds slept." means sleep(tense=past, who=bird(number=many))
-      gloss "slept" means sleep(tense=past)
-      lesson rest
-      """
-    second = """
-      exercise "The fish \{v} (\{t})." means ?v(tense=?t, who=fish(number=one))
-      gloss "two birds" means bird(number=two)
-      gloss "sleeps" means sleep
-      gloss "now" means present
-      """
-    expected = """
-      Lesson one
-      1. The bird slept.
-      2. The two birds slept.
-      3. The child slept.
-      4. Say \{this}: many birds slept.
-      Lesson two
-      5. The fish slept (past).
-      6. The fish sleeps (now).
-
-      Answers
-      1. zu lūmo sel bāla
-      2. zu lūmo sōl bāla
-      3. zu lūmo sel fim
-      4. zu lūmo sōl bāla
-      5. zu lūmo sel bala / zu lūmo sel sibo
-      6. vel lūmo sel bala / vel lūmo sel sibo
-
-      """
-    write_file("g", samples.two_lessons(first, second))
-    expect run_command("worksheet g") == CommandResult { stdout: expected }
-  })
-}
-
-test "a worksheet for one lesson counts from 1" with scenarios {
-  with_tool(() => {
-    expect run_command("worksheet demo --lesson pronouns").stdout.lines() == [
-      "Lesson pronouns",
-      "1. You and I slept.",
-      "2. They and I are singing, but not you.",
-      "",
-      "Answers",
-      "1. zu lūmo zāvi",
-      "2. vel sa dāsi dāvo",
-    ]
-  })
-}
-
-test "worksheet fails where practice does" with scenarios {
-  with_tool(() => {
-    rest = each("tiny", "early", "early --lesson two", "broken", "demo --lesson verbs")
-    refused = run_command("practice {rest}")
-    expect refused.exit_code == 2 and run_command("worksheet {rest}") == refused
   })
 }
 
