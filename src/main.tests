@@ -1,5 +1,5 @@
-// These tests run the real main on a simulated machine.
-import server/scenarios { CommandResult, becomes_true, run_command, start_command, write_file }
+// Tries what several commands have in common. Each has tests of its own in commands/.
+import server/scenarios { CommandResult, run_command, write_file }
 import ./testing/samples
 import ./testing/tool { refusal, with_tool }
 
@@ -15,6 +15,25 @@ fn many_ways() -> Text {
     + numbered(number => "word \"zū{number}\" Sentence means yes")
     + numbered(number => "word \"zū00\" Sentence means m{number}")
 }
+
+// Only features stop the last two rules from repeating.
+const once_only = """
+  feature number: one, two, many
+  feature object: yes, no
+  lesson one
+  word "sel" Article[number=one]
+  word "sōl" Article[number=two|many]
+  word "bāla" Noun means bird
+  word "fim" Noun[number=one] means child
+  word "lūmo" Verb[object=no] means sleep
+  word "fēlu" Verb[object=yes] means see
+  rule NounPhrase = Article[number=?n] ?x:Noun[number=?n] means ?x(number=?n)
+  rule Sentence = "zu" ?v:Verb[object=no] ?w:NounPhrase means ?v(who=?w)
+  lesson two
+  rule Noun[number=many] = ?x:Noun[number=one] "vo" means ?x
+  rule Verb[object=no] = ?v:Verb[object=yes] means ?v
+
+  """
 
 test "each command prints every sentence and every reading" with scenarios {
   with_tool(() => {
@@ -72,163 +91,6 @@ test "a long mark is printed as the teachers or the learner typed it" with scena
   })
 }
 
-test "an exercise with no filling only stops a command that would ask it" with scenarios {
-  with_tool(() => {
-    write_file(
-      "g",
-      samples.two_lessons(
-        `exercise "The two children {v}." means ?v(tense=?t, who=child(number=two))`,
-        `exercise "The two children {v}." means ?v(tense=?t, who=child(number=two))`,
-      ),
-    )
-    expect run_command(each("check g", "worksheet g", "practice g", "practice g --lesson one"))
-      == refusal(
-        "the grammar, line 12: the lessons up to one have no sentence for ?v(tense=?t, who=child(number=two))"
-      )
-    expect run_command("practice g --lesson two").exit_code == 0
-    expect run_command("read g zu lūmo sel fim").exit_code == 0
-  })
-}
-
-test "a stray brace or an unknown listed name stops every command" with scenarios {
-  with_tool(() => {
-    (statement, message) = each(
-      (
-        `exercise "The {who} slept." means sleep(tense=past, who=?x(number=one))`,
-        `a brace in the prompt has to enclose one of its blanks: {x}`,
-      ),
-      (
-        `exercise "Say it." means sleep(tense=?t, who=?x:bird(number=one, owner=?x:bird|chlid))`,
-        "?x lists chlid, which isn't a feature's value, or a word's or rule's concept",
-      ),
-      (
-        `gloss "children" means child(number=?n:two|mnay)`,
-        "?n lists mnay, which isn't a feature's value, or a word's or rule's concept",
-      ),
-    )
-    write_file("g", samples.two_lessons(statement))
-    expect run_command(each("check g", "practice g --lesson two", "read g zu", "make g bird"))
-      == refusal("the grammar, line 12: {message}")
-  })
-}
-
-test "a misspelled name or role in a gloss stops every command" with scenarios {
-  with_tool(() => {
-    (meaning, message) = each(
-      ("bird(number=tow)", "tow, which isn't a feature's value, or a word's or rule's concept"),
-      ("sleep(who=bird(numbr=two))", "numbr, which isn't a role in a word's or rule's meaning"),
-    )
-    exercise = `exercise "The {x} slept." means sleep(tense=past, who=?x:bird(number=?n:one|two))`
-    write_file("g", samples.two_lessons("{exercise} gloss \"two birds\"\n means {meaning}"))
-    command = each("check g", "worksheet g", "practice g", "read g zu", "make g bird")
-    expect run_command(command) == refusal("the grammar, line 12: the gloss has {message}")
-  })
-}
-
-test "practice asks all the questions if there are fewer than the count" with scenarios {
-  with_tool(() => {
-    first = """
-      exercise "The \{x} slept." means sleep(tense=past, who=?x(number=one))
-      gloss "tūī" means bird
-      """
-    second = `exercise "The {x} sleeps." means sleep(tense=present, who=?x(number=one))`
-    expected = """
-      Type a sentence for each exercise. An empty line skips it, and Ctrl-D stops.
-
-      Lesson one
-
-      The tūī slept.
-      Meaning: sleep(tense=past, who=bird(number=one))
-      Understood as:
-        sleep(tense=past, who=bird(number=one))
-      That says what was asked.
-
-      The child slept.
-      Meaning: sleep(tense=past, who=child(number=one))
-      Understood as:
-        sleep(tense=past, who=bird(number=one))
-      That differs from what was asked:
-        who: asked for child, but the reply says bird
-      From the lesson: zu lūmo sel fim
-
-      Replies: 1 meant what was asked, 1 meant something else.
-
-      """
-    write_file("g", samples.two_lessons(first, second))
-    expect run_command(
-      "practice g --lesson one --count 5 --seed 7",
-      input: "Zu lūmo sel bāla.\nzu lūmo sel bāla\n",
-    ) == CommandResult { stdout: expected }
-  })
-}
-
-const any_sleeper = `exercise "Q {t} {x} {n}" means sleep(tense=?t, who=?x(number=?n)) `
-
-// The prompts that a command prints, for a grammar whose exercises are all `any_sleeper`.
-fn prompts_of(command: Str) -> List<Text> {
-  ran = run_command(command, input: "\n".repeat(100))
-  expect ran.exit_code == 0
-  ran.stdout.lines().filter_map(line => copy line.cut('Q').1)
-}
-
-test "a draw is the same in each command, with or without a lesson, on whatever line"
-    with scenarios {
-  with_tool(() => {
-    write_file("g", samples.two_lessons(any_sleeper, any_sleeper.repeat(2)))
-    write_file("spaced", samples.two_lessons("\n{any_sleeper}", "{any_sleeper}\n".repeat(2)))
-    options = "--count 3 --seed {each("0", "7", "123456789012345678901234567890123456789012")}"
-    all = prompts_of("check g {options}")
-    expect all.size == 9 and all[3..6] != all[6..]
-    for command in ["practice g", "worksheet g", "worksheet spaced"] {
-      expect prompts_of("{command} {options}") == all
-      expect prompts_of("{command} {options} --lesson one") == all[..3]
-      expect prompts_of("{command} {options} --lesson two") == all[3..]
-    }
-  })
-}
-
-test "the seed is 1 by default, and only matters if some questions are left out" with scenarios {
-  with_tool(() => {
-    write_file("g", samples.two_lessons("", any_sleeper))
-    expect prompts_of("check g --count 4") == prompts_of("check g --count 4 --seed 01")
-    expect prompts_of("check g --count 4") != prompts_of("check g --count 4 --seed 2")
-    expect prompts_of("check g --seed 2") == prompts_of("check g")
-    expect prompts_of("check g --count {"9".repeat(30)}") == prompts_of("check g")
-  })
-}
-
-test "a bad count or seed is refused" with scenarios {
-  with_tool(() => {
-    command = each("practice", "worksheet", "check")
-    for option in ["--count", "--seed"] {
-      for value in ["-1", "1.5", "ten", "''", "1e3", "' 1'"] {
-        ran = run_command("{command} demo {option} {value}")
-        expect ran.exit_code == 2 and ran.stdout.is_empty() and ran.stderr.contains(option)
-      }
-    }
-
-    expect run_command("{command} demo --count 0").exit_code == 2
-  })
-}
-
-const once_only = """
-  feature number: one, two, many
-  feature object: yes, no
-  lesson one
-  word "sel" Article[number=one]
-  word "sōl" Article[number=two|many]
-  word "bāla" Noun means bird
-  word "fim" Noun[number=one] means child
-  word "lūmo" Verb[object=no] means sleep
-  word "fēlu" Verb[object=yes] means see
-  rule NounPhrase = Article[number=?n] ?x:Noun[number=?n] means ?x(number=?n)
-  rule Sentence = "zu" ?v:Verb[object=no] ?w:NounPhrase means ?v(who=?w)
-  lesson two
-  rule Noun[number=many] = ?x:Noun[number=one] "vo" means ?x
-  rule Verb[object=no] = ?v:Verb[object=yes] means ?v
-
-  """
-
 test "rules that can only apply once work both ways, and their clashes are explained"
     with scenarios {
   with_tool(() => {
@@ -285,5 +147,58 @@ test "rules that undo each other are refused" with scenarios {
       "the grammar, line 15: rules can make Noun from Noun from Noun without adding to its meaning, "
         + "so a meaning could have endless sentences: no feature stops the endless repeating"
     )
+  })
+}
+
+test "a stray brace or an unknown listed name stops every command" with scenarios {
+  with_tool(() => {
+    (statement, message) = each(
+      (
+        `exercise "The {who} slept." means sleep(tense=past, who=?x(number=one))`,
+        `a brace in the prompt has to enclose one of its blanks: {x}`,
+      ),
+      (
+        `exercise "Say it." means sleep(tense=?t, who=?x:bird(number=one, owner=?x:bird|chlid))`,
+        "?x lists chlid, which isn't a feature's value, or a word's or rule's concept",
+      ),
+      (
+        `gloss "children" means child(number=?n:two|mnay)`,
+        "?n lists mnay, which isn't a feature's value, or a word's or rule's concept",
+      ),
+    )
+    write_file("g", samples.two_lessons(statement))
+    expect run_command(each("check g", "practice g --lesson two", "read g zu", "make g bird"))
+      == refusal("the grammar, line 12: {message}")
+  })
+}
+
+test "a misspelled name or role in a gloss stops every command" with scenarios {
+  with_tool(() => {
+    (meaning, message) = each(
+      ("bird(number=tow)", "tow, which isn't a feature's value, or a word's or rule's concept"),
+      ("sleep(who=bird(numbr=two))", "numbr, which isn't a role in a word's or rule's meaning"),
+    )
+    exercise = `exercise "The {x} slept." means sleep(tense=past, who=?x:bird(number=?n:one|two))`
+    write_file("g", samples.two_lessons("{exercise} gloss \"two birds\"\n means {meaning}"))
+    command = each("check g", "worksheet g", "practice g", "read g zu", "make g bird")
+    expect run_command(command) == refusal("the grammar, line 12: the gloss has {message}")
+  })
+}
+
+test "an exercise with no filling only stops a command that would ask it" with scenarios {
+  with_tool(() => {
+    write_file(
+      "g",
+      samples.two_lessons(
+        `exercise "The two children {v}." means ?v(tense=?t, who=child(number=two))`,
+        `exercise "The two children {v}." means ?v(tense=?t, who=child(number=two))`,
+      ),
+    )
+    expect run_command(each("check g", "worksheet g", "practice g", "practice g --lesson one"))
+      == refusal(
+        "the grammar, line 12: the lessons up to one have no sentence for ?v(tense=?t, who=child(number=two))"
+      )
+    expect run_command("practice g --lesson two").exit_code == 0
+    expect run_command("read g zu lūmo sel fim").exit_code == 0
   })
 }
