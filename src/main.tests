@@ -202,3 +202,35 @@ test "an exercise with no filling only stops a command that would ask it" with s
     expect run_command("read g zu lūmo sel fim").exit_code == 0
   })
 }
+
+test "the help lists each command's own options" with scenarios {
+  with_tool(() => {
+    expected = """
+      usage: bothways make [options] GRAMMAR MEANING
+      print every sentence that has a meaning
+        --lesson NAME  use only this lesson and the ones before it
+        -h, --help
+      usage: bothways check [options] GRAMMAR
+      look for mistakes in a grammar, and list its answers
+        --count N  keep only this many of each exercise's questions
+        --seed S   decides which are kept (1 by default)
+        -h, --help
+      usage: bothways practice [options] GRAMMAR
+      ask the exercises, and respond to each reply
+        --lesson NAME  ask only this lesson's exercises
+        --count N      keep only this many of each exercise's questions
+        --seed S       decides which are kept (1 by default)
+        --mark         end with a mark, and the wrong answers to go over
+        -h, --help
+      usage: bothways worksheet [options] GRAMMAR
+      print the exercises, and then their answers
+        --lesson NAME  ask only this lesson's exercises
+        --count N      keep only this many of each exercise's questions
+        --seed S       decides which are kept (1 by default)
+        -h, --help
+
+      """
+    commands = ["make", "check", "practice", "worksheet"]
+    expect commands.map(command => run_command("{command} --help").stdout).join("") == expected
+  })
+}

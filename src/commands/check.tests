@@ -49,3 +49,17 @@ test "check lists each question under its glossed prompt" with scenarios {
     expect run_command("check g") == CommandResult { stdout: expected }
   })
 }
+
+test "of several unknown names, the first that a blank lists is reported" with scenarios {
+  with_tool(() => {
+    added = """
+      gloss "two birds" means bird(number=tow)
+      gloss "children" means child(number=?n:two|mnay)
+      exercise "The \{x} slept." means sleep(who=?x:bird|chlid(number=one))
+      """
+    write_file("g", samples.endings_text + added)
+    expect run_command("check g") == refusal(
+      "the grammar, line 17: ?n lists mnay, which isn't a feature's value, or a word's or rule's concept"
+    )
+  })
+}

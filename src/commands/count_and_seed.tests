@@ -88,3 +88,52 @@ test "a bad count or seed is refused" with scenarios {
     expect run_command("{command} demo --count 0").exit_code == 2
   })
 }
+
+test "a seed draws the questions that it always has" with scenarios {
+  with_tool(() => {
+    added = `exercise "{n} {x} saw {m} {y}." means see(who=?x(number=?n), what=?y(number=?m))`
+    write_file("g", samples.endings_text + added)
+    expected = """
+      Lesson two
+      1. many bird saw two bird.
+      2. two bird saw two bird.
+      3. one child saw many child.
+      4. many child saw one child.
+
+      Answers
+      1. zu fēlu sōl bāla vo di sōl bāla / zu fēlu sōl bāla vo di sōl bāla vo
+      2. zu fēlu sōl bāla di sōl bāla / zu fēlu sōl bāla di sōl bāla vo / zu fēlu sōl bāla vo di sōl bāla / zu fēlu sōl bāla vo di sōl bāla vo
+      3. zu fēlu sel fim di sōl fim vo
+      4. zu fēlu sōl fim vo di sel fim
+
+      """
+    expect run_command("worksheet g --count 4 --seed 7") == CommandResult { stdout: expected }
+  })
+}
+
+test "a seed draws the dates that it always has, from thousands of mixes" with scenarios {
+  with_tool(() => {
+    parts = [("Month", 12), ("Day", 31), ("Hour", 24)]
+    all = "Month=?Month, Day=?Day, Hour=?Hour"
+    rules = """
+      rule Date[{all}] = Month[Month=?Month] Day[Day=?Day] Hour[Hour=?Hour]
+      rule Sentence = "zu" Date[{all}] means meet({all})
+      lesson dates
+      exercise "We meet on \{Day}/\{Month} at \{Hour}." means meet({all})
+      """
+    write_file("g", parts.map(part => samples.numbered_words(part.0, part.1)).join("") + rules)
+    expected = """
+      Lesson dates
+      1. We meet on 17/9 at 6.
+      2. We meet on 23/11 at 9.
+      3. We meet on 29/4 at 3.
+
+      Answers
+      1. zu zMonth9 zDay17 zHour6
+      2. zu zMonth11 zDay23 zHour9
+      3. zu zMonth4 zDay29 zHour3
+
+      """
+    expect run_command("worksheet g --count 3 --seed 7") == CommandResult { stdout: expected }
+  })
+}

@@ -1,5 +1,6 @@
 // Tries `make` from the command line.
 import server/scenarios { CommandResult, run_command, write_file }
+import ../testing/samples
 import ../testing/tool { refusal, with_tool }
 
 test "make prints the sentences for a meaning" with scenarios {
@@ -118,5 +119,17 @@ test "a lesson is found by its name, if either was pasted with an invisible char
     (declared, asked) = (each("one", "o\u{ad}ne\u{fe0f}"), each("one", "o\u{ad}ne\u{fe0f}"))
     write_file("pasted", "lesson {declared} word \"zu\" Sentence means yes")
     expect run_command("make pasted yes --lesson {asked}") == CommandResult { stdout: "zu\n" }
+  })
+}
+
+test "make prints each wording, in the order of the file" with scenarios {
+  with_tool(() => {
+    write_file("g", samples.endings_text)
+    expected = """
+      zu lūmo sōl bāla
+      zu lūmo sōl bāla vo
+
+      """
+    expect run_command("make g 'sleep(who=bird(number=two))'") == CommandResult { stdout: expected }
   })
 }

@@ -1,5 +1,6 @@
 // Tries `practice --mark` from the command line.
 import server/scenarios { CommandResult, run_command, write_file }
+import ../testing/samples
 import ../testing/tool { refusal, with_tool }
 
 const birds = """
@@ -212,5 +213,61 @@ test "no other command takes --mark" with scenarios {
     write_file("g", birds_and_fish)
     command = each("worksheet g", "check g", "make g bird", "read g zu")
     expect run_command("{command} --mark") == refusal("unknown option --mark (see --help)")
+  })
+}
+
+test "a clash and an unknown word are counted apart, and left out of the mark" with scenarios {
+  with_tool(() => {
+    added = """
+      exercise "The child slept." means sleep(who=child(number=one))
+      exercise "The bird slept." means sleep(who=bird(number=one))
+      exercise "The children slept." means sleep(who=child(number=many))
+      exercise "The child saw the bird." means see(who=child(number=one), what=bird(number=one))
+      """
+    write_file("g", samples.endings_text + added)
+    input = "zu lūmo sōl fim\nzu lūmo sel bala\nzu lūmo sōl fim vo\nzu lūmo sel fim\n"
+    expected = """
+      Type a sentence for each exercise. An empty line skips it, and Ctrl-D stops.
+
+      Lesson two
+
+      The child slept.
+      Meaning: sleep(who=child(number=one))
+      Unrecognized as it stands. In the closest fit, these features clash:
+        number: "sōl" calls for two or many, but "fim" is one
+      From the lesson: zu lūmo sel fim
+
+      The bird slept.
+      Meaning: sleep(who=bird(number=one))
+      Unrecognized: this grammar doesn't cover the reply, so it can't judge it.
+        Not in the grammar: "bala"
+      From the lesson: zu lūmo sel bāla
+
+      The children slept.
+      Meaning: sleep(who=child(number=many))
+      Understood in 2 ways:
+        sleep(who=child(number=many))
+        sleep(who=child(number=two))
+      That says what was asked.
+
+      The child saw the bird.
+      Meaning: see(what=bird(number=one), who=child(number=one))
+      Understood as:
+        sleep(who=child(number=one))
+      That differs from what was asked:
+        asked for see, but the reply says sleep
+        what: asked for bird(number=one), but the reply says nothing
+      From the lesson: zu fēlu sel fim di sel bāla
+
+      Replies: 1 meant what was asked, 1 meant something else, 1 had features that clashed, 1 unrecognized.
+
+      Mark: 1 right, 1 wrong (50%).
+      Wrong answers to go over:
+        The child saw the bird.
+          You wrote: zu lūmo sel fim
+          From the lesson: zu fēlu sel fim di sel bāla
+
+      """
+    expect run_command("practice g --mark", input: input) == CommandResult { stdout: expected }
   })
 }

@@ -75,6 +75,26 @@ pub fn two_lessons(first: Str = "", second: Str = "") -> Text {
     """
 }
 
+// The second lesson adds an ending for two or many, which only features stop from repeating.
+pub const endings_text = """
+  feature number: one, two, many
+  feature object: yes, no
+  lesson one
+  word "sel" Article[number=one]
+  word "sōl" Article[number=two|many]
+  word "bāla" Noun[number=one|two] means bird
+  word "fim" Noun[number=one] means child
+  word "lūmo" Verb[object=no] means sleep
+  word "fēlu" Verb[object=yes] means see
+  rule Phrase = Article[number=?n] ?x:Noun[number=?n] means ?x(number=?n)
+  rule Sentence = "zu" ?v:Verb[object=no] ?w:Phrase means ?v(who=?w)
+  lesson two
+  word "vo" Ending[number=two|many]
+  rule Noun[number=?n] = ?x:Noun[number=one] Ending[number=?n] means ?x
+  rule Sentence = "zu" ?v:Verb[object=yes] ?w:Phrase "di" ?o:Phrase means ?v(who=?w, what=?o)
+
+  """
+
 // A feature whose values are the numbers up to `count`, and a category with a word for each.
 pub fn numbered_words(name: Str, count: Size) -> Text {
   values = List.filled_by(count, index => "{index + 1}")
