@@ -4,7 +4,7 @@ import ./features { Choice, Features }
 import ./grammars { Grammar }
 import ./networks { Network, Way }
 import ./patterns { Core, Pattern }
-import ./rules { Agreement, Part, Rule }
+import ./rules { Agreement, Part, Rule, forgetting }
 import ./templates { Template }
 
 // The parts of the template that one phrase has to mean. There are several if a rule uses the
@@ -192,9 +192,7 @@ fn BlankPlanner.past_parts(edit self, rule: Rule, split: Split, slots: SlotUses)
   partial[slots.start] = [Way {}]
   for index, item in rule.items {
     :part(part) = item else continue
-    finished = part.slots.filter(
-      slot => not (slots.reported.has(slot) or rule.has_slot_from(index + 1, slot))
-    )
+    finished = rule.slots_finished_at(index, slots.reported)
     query = Query {
       category: part.category,
       targets: targets_of(part.variable, split),
@@ -294,29 +292,24 @@ fn BlankPlanner.settled(
   slot: Size,
   targets: Targets,
 ) -> PartialWays {
+  finished: List<Size> = if slots.reported.has(slot) { [] } else { [slot] }
   var next: PartialWays = Map()
   for before, ways in partial {
     if targets.is_empty() {
-      next.get_or_insert(leaving(copy before, slots, slot, before[slot].values), []).extend(ways)
+      next.get_or_insert(forgetting(copy before, finished), []).extend(ways)
       continue
     }
 
     earlier = @network.add(ways)
     for value in before[slot].values {
       way = @naming(targets, value) else continue
-      after = leaving(copy before, slots, slot, [value])
-      next.get_or_insert(after, []).push(Way { ..way, parts: [earlier] })
+      var after = copy before
+      after[slot].values = [value]
+      next.get_or_insert(forgetting(after, finished), []).push(Way { ..way, parts: [earlier] })
     }
   }
 
   next
-}
-
-// A finished slot's values are forgotten unless they're reported. Otherwise a rule with many
-// parts would have an agreement for each mix of their features.
-fn leaving(take agreement: Agreement, slots: SlotUses, slot: Size, values: [Text]) -> Agreement {
-  agreement[slot].values = if slots.reported.has(slot) { values } else { [] }
-  agreement
 }
 
 // Concepts come last, so that words which differ in nothing else can share a way.

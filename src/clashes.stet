@@ -4,7 +4,7 @@ import ./charts { Build, Chart, Opening, Piece, Span }
 import ./entries
 import ./features { Choice, Features, choice_of, common_values }
 import ./grammars { Grammar }
-import ./rules { Agreement, Rule }
+import ./rules { Agreement, Rule, forgetting }
 
 // A phrase on one side of a clash. A rule with just one part adds no word, so the quoted words
 // don't show it. `lines` has each such rule that left them with fewer values, innermost first.
@@ -106,18 +106,17 @@ fn Fitter.trials_at(edit self, rule: Rule, build: Build) -> List<Trial> {
   trials
 }
 
-// Keeps the first trial with the fewest clashes, of those that are alike in the slots that still
-// matter.
+// Finished slots are only forgotten here, to compare trials, and those that are kept stay in their
+// order. Forgetting them after each part, as reading does, would reorder the trials, and so change
+// which of several equally close fits is shown.
 fn Fitter.trials_within(edit self, rule: Rule, opening: Opening) -> List<Trial> {
   if @trials_by_opening.get(opening) is some(known) { return known }
   chart = @chart
   all = chart.builds_of_opening(opening).flat_map(build => @trials_at(rule, build))
-  unfinished = List
-    .filled_by(rule.slots.size, slot => slot)
-    .filter(slot => rule.needs_slot_from(opening.items_done, slot))
+  finished = rule.slots_finished_before(opening.items_done, rule.phrase_slots)
   var best = Map<Features, Size>()
   for at, trial in all {
-    edit kept = best.get_or_insert(unfinished.map(slot => copy trial.needs[slot].choice), at)
+    edit kept = best.get_or_insert(forgetting(trial.agreement(), finished), at)
     if trial.fit.clashes.size < all[kept].fit.clashes.size { kept = at }
   }
 

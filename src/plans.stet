@@ -5,7 +5,7 @@ import ./features { Choice, Features }
 import ./grammars { Grammar }
 import ./meanings { Meaning }
 import ./patterns { Bindings }
-import ./rules { Agreement, Part, Rule }
+import ./rules { Agreement, Part, Rule, forgetting }
 
 // A phrase is only planned with the values that the rule around it allows. Otherwise one that
 // carries a feature from each of its parts would be planned for every mix of them, and one that
@@ -85,13 +85,12 @@ fn Planner.whole_plan(edit self, rule: Rule, bindings: Bindings, allowed: [Choic
   for index, item in rule.items {
     :part(part) = item else continue
     offer = offers.get(index) else panic("each part has an offer")
-    finished = rule.slots_finished_at(index)
+    finished = rule.slots_finished_at(index, rule.phrase_slots)
     var steps = Steps { allowed: offer.allowed }
     for before in plan.ends {
       for features in offer.choices {
-        var after = part.agree(copy before, features) else continue
-        for slot in finished { after[slot] = start[slot] }
-        steps.next[(copy before, copy features)] = after
+        after = part.agree(copy before, features) else continue
+        steps.next[(copy before, copy features)] = forgetting(after, finished)
       }
     }
 

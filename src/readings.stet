@@ -5,7 +5,7 @@ import ./forests { Forest, Source, Way }
 import ./grammars { Grammar }
 import ./meanings { Meaning }
 import ./patterns { Pattern }
-import ./rules { Agreement, Part, Rule }
+import ./rules { Agreement, Part, Rule, forgetting }
 import ./words
 
 // All that decides whether a rule can use a phrase. Phrases that are alike in this can share a node
@@ -198,21 +198,21 @@ fn Parse.continued(
     nodes_by_view.get_or_insert(kind.seen_by(rule, part) else continue, []).push(node)
   }
 
-  finished = rule.slots_finished_at(piece.item)
+  finished = rule.slots_finished_at(piece.item, rule.phrase_slots)
   var longer = List<Attempt>()
   for view, nodes in nodes_by_view {
     for attempt in attempts {
-      var agreement = part.agree(attempt.state.agreement, view.features) else continue
+      agreement = part.agree(attempt.state.agreement, view.features) else continue
       var sources = attempt.sources
       if part.variable is some(variable) { sources.push(Source(@union_of(nodes), variable)) }
       for slot in finished {
-        values = replace(edit agreement[slot].values, [])
         variable = variable_in_meaning(rule, slot) else continue
-        sources.push(Source(@node_of_values(values), variable))
+        sources.push(Source(@node_of_values(agreement[slot].values), variable))
       }
 
       core_roles = attempt.state.core_roles + view.filled_roles
-      longer.push(Attempt { state: State { agreement, core_roles }, sources })
+      state = State { agreement: forgetting(agreement, finished), core_roles }
+      longer.push(Attempt { state, sources })
     }
   }
 

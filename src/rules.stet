@@ -47,15 +47,19 @@ pub fn Rule.has_slot_from(self, first: Size, slot: Size) -> Bool {
   @items[first..].any(item => item is :part(part) and part.slots.has(slot))
 }
 
-// The same, or whether the phrase carries it.
-pub fn Rule.needs_slot_from(self, first: Size, slot: Size) -> Bool {
-  @phrase_slots.has(slot) or @has_slot_from(first, slot)
+// A slot is finished once no later item has it, unless it's reported to the rule around the phrase.
+// That's usually so for all of `phrase_slots`, but blank_plans.stet may report fewer.
+fn Rule.is_finished(self, slot: Size, items_done: Size, reported: [Size]) -> Bool {
+  not (reported.has(slot) or @has_slot_from(items_done, slot))
 }
 
-// Unless these slots' values are forgotten after this part, a rule with many parts has an agreement
-// for each mix of them.
-pub fn Rule.slots_finished_at(self, item: Size) -> List<Size> {
-  @part_at(item).slots.filter(slot => not @needs_slot_from(item + 1, slot))
+// The slots that this part is the last to need.
+pub fn Rule.slots_finished_at(self, item: Size, reported: [Size]) -> List<Size> {
+  @part_at(item).slots.filter(slot => @is_finished(slot, item + 1, reported))
+}
+
+pub fn Rule.slots_finished_before(self, item: Size, reported: [Size]) -> List<Size> {
+  List.filled_by(@slots.size, slot => Size(slot)).filter(slot => @is_finished(slot, item, reported))
 }
 
 // The number of ways to give one value to each variable that the phrase carries.
@@ -70,6 +74,13 @@ pub fn Rule.mix_count(self) -> F64 {
 
 // The values that a rule's slots can still have, partway through its parts.
 pub type Agreement = List<Choice>
+
+// Empties finished slots, so that agreements which differ only in those become one. Each walk
+// through a rule's parts needs this, or it would have an agreement for every mix of their values.
+pub fn forgetting(take agreement: Agreement, finished: [Size]) -> Agreement {
+  for slot in finished { agreement[slot].values = [] }
+  agreement
+}
 
 fn narrowed(take agreement: Agreement, slots: [Size], features: [Choice]) -> Agreement? {
   for slot in slots {
