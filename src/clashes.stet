@@ -52,6 +52,22 @@ fn Fitter.fits_of(self, span: Span) -> read Fits {
   @fits_by_span.get(span) else panic("a span comes after its parts")
 }
 
+// Of the candidates that leave the same values, only the first with the fewest clashes is worth
+// going on with. Returns true if that's this one, so far.
+fn keep_closest<T>(
+  edit closest: Map<Features, T>,
+  take values: Features,
+  take candidate: T,
+  clash_count: fn(T) -> Size,
+) -> Bool {
+  if closest.get(values) is some(kept) and clash_count(kept) <= clash_count(candidate) {
+    return false
+  }
+
+  _ = closest.put(values, candidate)
+  true
+}
+
 // The spans have the same words, so rules that add no word may build each from the others.
 fn Fitter.add_spans(edit self, spans: [Span]) {
   grammar = @grammar
@@ -78,15 +94,12 @@ fn Fitter.improve(edit self, span: Span, builds: [Build]) -> Bool {
   var has_improved = false
   for build in builds {
     rule = grammar.rules[build.rule]
-    for trial in @trials_at(rule, build) {
+    for trial in take @trials_at(rule, build) {
       features = joined.get(build.rule) else rule.phrase_features(trial.agreement())
       edit best = @fits_by_span.get(span) else panic("the span has been added")
-      if best.get(features) is some(kept) and kept.clashes.size <= trial.fit.clashes.size {
-        continue
+      if keep_closest(edit best, features, trial.fit, fit => fit.clashes.size) {
+        has_improved = true
       }
-
-      best[features] = trial.fit
-      has_improved = true
     }
   }
 
@@ -114,10 +127,10 @@ fn Fitter.trials_within(edit self, rule: Rule, opening: Opening) -> List<Trial> 
   chart = @chart
   all = chart.builds_of_opening(opening).flat_map(build => @trials_at(rule, build))
   finished = rule.slots_finished_before(opening.items_done, rule.phrase_slots)
-  var best = Map<Features, Size>()
+  var best = Map<Agreement, Size>()
   for at, trial in all {
-    edit kept = best.get_or_insert(forgetting(trial.agreement(), finished), at)
-    if trial.fit.clashes.size < all[kept].fit.clashes.size { kept = at }
+    agreement = forgetting(trial.agreement(), finished)
+    _ = keep_closest(edit best, agreement, at, position => all[position].fit.clashes.size)
   }
 
   trials = best.values().sorted().map(at => copy all[at])
@@ -146,8 +159,7 @@ fn best_continuations(trials: [Trial], rule: Rule, piece: Piece, fits: Fits) -> 
         }
       }
 
-      edit kept = best.get_or_insert(next.agreement(), next)
-      if next.fit.clashes.size < kept.fit.clashes.size { kept = next }
+      _ = keep_closest(edit best, next.agreement(), next, kept => kept.fit.clashes.size)
     }
   }
 
