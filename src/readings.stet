@@ -15,6 +15,8 @@ type Kind { features: Features, filled_roles: List<Text> }
 // Each span's nodes, with their kinds.
 type Phrases = Map<Span, List<(Kind, Size)>>
 
+type WaysByKind = Map<Kind, List<Way>>
+
 type Parse {
   forest: Forest = Forest(),
   attempts_by_opening: Map<Opening, List<Attempt>> = Map(),
@@ -98,36 +100,66 @@ fn Parse.add_spans(
   edit phrases: Phrases,
 ) {
   var newest =
-    Map.of(spans, span => (copy span, @nodes_for(grammar, chart, span, phrases, wordless: false)))
+    Map.of(spans, span => (copy span, @built_from_shorter(grammar, chart, span, phrases)))
   loop {
     for span, nodes in newest { phrases.get_or_insert(span, []).extend(nodes) }
     if newest.all((_, nodes) => nodes.is_empty()) { return }
-    newest =
-      Map.of(spans, span => (copy span, @nodes_for(grammar, chart, span, newest, wordless: true)))
+    newest = Map.of(spans, span => (copy span, @built_around(grammar, chart, span, newest)))
   }
 }
 
-// Builds a span from these phrases, either by the rules that add no word or by all the others.
-fn Parse.nodes_for(
+// Builds a span from its words and the phrases of shorter spans, which have all been found.
+fn Parse.built_from_shorter(
   edit self,
   grammar: Grammar,
   chart: Chart,
   span: Span,
-  phrases: Phrases,
-  wordless: Bool,
+  shorter: Phrases,
 ) -> List<(Kind, Size)> {
-  var ways_by_kind = Map<Kind, List<Way>>()
+  var found: WaysByKind = Map()
   for build in chart.builds_of(span) {
     rule = grammar.rules[build.rule]
-    if rule.adds_no_word() != wordless { continue }
-    for attempt in take @settled(rule, @attempts_at(chart, rule, build, phrases)) {
-      edit ways = ways_by_kind.get_or_insert(attempt.state.kind(rule), [])
-      if rule.meaning is some(pattern) { ways.push(Way { pattern, sources: attempt.sources }) }
-    }
+    if not rule.adds_no_word() { @add_ways(chart, rule, build, shorter, edit found) }
   }
 
+  @add_nodes(found)
+}
+
+// Builds a span by putting a rule that adds no word around one of the last round's phrases.
+fn Parse.built_around(
+  edit self,
+  grammar: Grammar,
+  chart: Chart,
+  span: Span,
+  newest: Phrases,
+) -> List<(Kind, Size)> {
+  var found: WaysByKind = Map()
+  for build in chart.builds_of(span) {
+    rule = grammar.rules[build.rule]
+    if rule.adds_no_word() { @add_ways(chart, rule, build, newest, edit found) }
+  }
+
+  @add_nodes(found)
+}
+
+// Adds the ways for a build to take its parts from these phrases.
+fn Parse.add_ways(
+  edit self,
+  chart: Chart,
+  rule: Rule,
+  build: Build,
+  phrases: Phrases,
+  edit found: WaysByKind,
+) {
+  for attempt in take @settled(rule, @attempts_at(chart, rule, build, phrases)) {
+    edit ways = found.get_or_insert(attempt.state.kind(rule), [])
+    if rule.meaning is some(pattern) { ways.push(Way { pattern, sources: attempt.sources }) }
+  }
+}
+
+fn Parse.add_nodes(edit self, take found: WaysByKind) -> List<(Kind, Size)> {
   var nodes = List<(Kind, Size)>()
-  for (kind, ways) in take ways_by_kind.into_list() { nodes.push((kind, @add_node(ways))) }
+  for (kind, ways) in take found.into_list() { nodes.push((kind, @add_node(ways))) }
   nodes
 }
 
@@ -172,17 +204,23 @@ fn Parse.attempts_within(
 }
 
 // Leaves one attempt for each state, or their number would multiply with each part. Where there are
-// several, their variables are bundled as the roles of a new node's meanings.
+// several, a new node holds the values that each gives to its variables.
 fn Parse.merged(edit self, take attempts: List<Attempt>) -> List<Attempt> {
   if attempts.size <= 1 { return attempts }
   attempts.group_by(attempt => copy attempt.state).map((state, alike) => {
     if alike is [only] { return copy only }
-    variables = alike[0].sources.flat_map(source => source.pattern.variables())
-    roles = variables.map(name => (copy name, Pattern { core: :variable(name) }))
-    pattern = Pattern { core: :concept(""), roles }
+    pattern = bundle_of(alike[0].sources.flat_map(source => source.pattern.variables()))
     node = @add_node(alike.map(attempt => Way { pattern, sources: attempt.sources }))
     Attempt { state, sources: [Source { node, pattern }] }
   })
+}
+
+// A node only holds meanings, so values that belong together are packed into one, with a role for
+// each variable. The same pattern unpacks it before it can reach a reading, so its concept needs no
+// name.
+fn bundle_of(variables: [Text]) -> Pattern {
+  roles = variables.map(name => (copy name, Pattern { core: :variable(name) }))
+  Pattern { core: :concept(""), roles }
 }
 
 fn Parse.continued(
