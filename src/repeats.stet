@@ -106,30 +106,51 @@ fn Repeats.inside(self, place: Place, link: Link) -> Place? {
   Place { category: link.part.category, allowed: link.part.allowed(agreement) }
 }
 
+// The places that a search is inside, outermost first, each with the number of links that it has
+// tried from there. A map keeps its order, and can also find a place that comes up again.
+type PlaceStack { tried_counts: Map<Place, Int> = Map() }
+
+fn PlaceStack.push(edit self, place: Place) { @tried_counts[place] = 0 }
+
+fn PlaceStack.top(self) -> Place? {
+  if @tried_counts.is_empty() { none } else { @tried_counts.key_at(@tried_counts.size - 1) }
+}
+
+fn PlaceStack.pop(edit self) -> Place {
+  place = @top() else panic("the stack isn't empty")
+  @tried_counts.swap_remove(place)
+  place
+}
+
+// Returns the position of the next link to try from the top place, and counts it as tried.
+fn PlaceStack.advance(edit self) -> Int {
+  edit count = @tried_counts.value_at(@tried_counts.size - 1)
+  count += 1
+  count - 1
+}
+
+// The positions of the links that were followed from this place on, if it's in the stack.
+fn PlaceStack.links_since(self, place: Place) -> List<Int>? {
+  start = try @tried_counts.position(place)
+  @tried_counts.values()[start..].map(count => count - 1)
+}
+
 // Returns some of the links that can follow one another without end. It's empty if there are none.
 pub fn Repeats.endless_chain(self, all_links: [Link]) -> List<Link> {
   // The latest rules are tried first, since they're the likeliest to be the mistake.
   links = @not_stopped_by_one_feature(copy all_links).reversed()
-  var path = Map<Place, Int>()  // each with the number of links that have been tried from it
-  var finished = Set<Place>()
+  var stack = PlaceStack {}, dead_ends = Set<Place>()
   for first in reverse links {
-    path[Place { category: first.rule.category }] = 0
-    while not path.is_empty() {
-      last = path.size - 1
-      place = copy path.key_at(last)
-      link = links.get(path.value_at(last)) else {
-        path.swap_remove(place)
-        finished.add(place)
+    stack.push(Place { category: first.rule.category })
+    while stack.top() is some(place) {
+      link = links.get(stack.advance()) else {
+        dead_ends.put(stack.pop())
         continue
       }
 
-      path.increment(place)
       inner = @inside(place, link) else continue
-      if path.position(inner) is some(start) {
-        return path.values()[start..].map(tried => copy links[tried - 1])
-      }
-
-      if not finished.has(inner) { path[inner] = 0 }
+      if stack.links_since(inner) is some(chain) { return chain.map(at => copy links[at]) }
+      if not dead_ends.has(inner) { stack.push(inner) }
     }
   }
 
