@@ -5,19 +5,6 @@ import ./templates { Filling, Template }
 
 pub data Gloss { line: Int, text: Text, template: Template }
 
-// A misspelled gloss would never fit, and so would leave a prompt that doesn't match its answer.
-pub fn Gloss.complaint(self, known_names: Set<Text>, known_roles: Set<Text>) -> Text? {
-  var names = Set<Text>(), roles = Set<Text>()
-  @template.pattern.add_concepts_to(edit names)
-  if names.difference(known_names).keys() is [name, ..] {
-    return "the gloss has {name}, which isn't a feature's value, or a word's or rule's concept"
-  }
-
-  @template.pattern.add_roles_to(edit roles)
-  [role, ..] = roles.difference(known_roles).keys() else return none
-  "the gloss has {role}, which isn't a role in a word's or rule's meaning"
-}
-
 // `by_concept` holds positions in `glosses`. Those that begin with a blank are under none.
 pub type Glossary {
   pub readonly glosses: List<Gloss> = [],

@@ -4,6 +4,7 @@ import unicode
 import ./features { Choice, common_values }
 import ./glosses { Gloss, Glossary }
 import ./grammars { Exercise, Grammar, Lesson, Mistake }
+import ./known_names
 import ./notation { read_name, read_pattern, read_template, read_variable }
 import ./patterns { Pattern }
 import ./prompts { Prompt }
@@ -19,7 +20,6 @@ type Reader {
   rules: List<Rule> = [],
   lessons: List<Lesson> = [],
   glossary: Glossary = Glossary(),
-  with_lists: List<(Int, Template)> = [],  // by line, to be checked once all the names are known
 }
 
 // The slots of the rule that's being read.
@@ -77,25 +77,8 @@ pub fn parse(file: Str) -> Grammar fails Mistake {
   features = reader.values_by_feature.map((feature, values) => Choice { feature, values })
   grammar = Grammar(features, reader.rules, reader.lessons, reader.glossary)
   soundness.check(grammar)
-  check_lists(grammar, reader.with_lists)
-  check_glosses(grammar)
+  known_names.check_grammar(grammar)
   grammar
-}
-
-fn check_lists(grammar: Grammar, with_lists: [(Int, Template)]) {
-  if with_lists.is_empty() { return }
-  known = grammar.names()
-  for (line, template) in with_lists {
-    if template.complaint_about_lists(known) is some(message) { fail Mistake { line, message } }
-  }
-}
-
-fn check_glosses(grammar: Grammar) {
-  if grammar.glossary.glosses.is_empty() { return }
-  (names, roles) = (grammar.names(), grammar.roles())
-  for gloss in grammar.glossary.glosses {
-    if gloss.complaint(names, roles) is some(message) { fail Mistake { line: gloss.line, message } }
-  }
 }
 
 fn Reader.read_statement(edit self) {
@@ -145,7 +128,7 @@ fn Reader.read_lesson(edit self) {
 fn Reader.read_exercise(edit self, start: Size, line: Int) {
   if @lessons.is_empty() { fail @input.error("an exercise has to be in a lesson") }
   text = @read_quoted()
-  template = @read_means(line)
+  template = @read_means()
   prompt = Prompt(text, template) catch _ {
     blanks = template.blanks.map(blank => "\{{blank.trim_prefix("?")}}").join(", ")
     fail @input.error_at(start, "a brace in the prompt has to enclose one of its blanks: {blanks}")
@@ -157,15 +140,13 @@ fn Reader.read_exercise(edit self, start: Size, line: Int) {
 // gloss "two birds" means bird(number=two)
 fn Reader.read_gloss(edit self, line: Int) {
   text = @read_quoted()
-  template = @read_means(line)
+  template = @read_means()
   @glossary.add(Gloss { line, text, template })
 }
 
-fn Reader.read_means(edit self, line: Int) -> Template {
+fn Reader.read_means(edit self) -> Template {
   if not @input.eat_keyword("means", keyword_letters) { fail @input.error("expected means") }
-  template = read_template(edit @input)
-  if not template.lists.is_empty() { @with_lists.push((line, template)) }
-  template
+  read_template(edit @input)
 }
 
 // word "fīm" Noun[number=two|many] means child

@@ -145,11 +145,3 @@ test "a mistake in the notation is reported with its line" {
   )
   expect complaint(declared + text) == expected
 }
-
-test "a listed name can be any feature's value, or a concept at any depth, anywhere in the file" {
-  expect parse("""
-    lesson one exercise "Say it." means ?x:unused|outer|inner
-    lesson two feature mood: unused
-    rule Sentence = "zu" means outer(role=inner)
-    """) succeeds
-}

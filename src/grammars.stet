@@ -65,25 +65,6 @@ pub fn Grammar.new(
 
 pub fn Grammar.has_word(self, key: Str) -> Bool { @vocabulary.has(key) }
 
-// The names that a gloss or a blank's list may have: the features' values and the rules' concepts.
-pub fn Grammar.names(self) -> Set<Text> {
-  var names = Set.of(@features.flat_map(feature => feature.values))
-  for rule in @rules {
-    if rule.meaning is some(pattern) { pattern.add_concepts_to(edit names) }
-  }
-
-  names
-}
-
-pub fn Grammar.roles(self) -> Set<Text> {
-  var roles = Set<Text>()
-  for rule in @rules {
-    if rule.meaning is some(pattern) { pattern.add_roles_to(edit roles) }
-  }
-
-  roles
-}
-
 pub fn Grammar.rules_starting_with_word(self, key: Str) -> List<Size> {
   @by_first_word.get(key) else []
 }

@@ -7,6 +7,7 @@ import system
 import ./draws { Draw }
 import ./grammar_file
 import ./grammars { Grammar, Mistake }
+import ./known_names
 import ./making
 import ./marks { Attempt }
 import ./notation
@@ -121,9 +122,8 @@ fn make(grammar: Grammar, meaning_text: Str, lesson: Text?) -> u8 {
     fail Failure { message: "the meaning, column {e.column}: {e.message}" }
   }
 
-  if not template.lists.is_empty()
-      and template.complaint_about_lists(grammar.names()) is some(complaint) {
-    fail Failure { message: "the meaning: {complaint}" }
+  known_names.check_template(grammar, template) catch e {
+    fail Failure { message: "the meaning: {e.message}" }
   }
 
   last_lesson = last_lesson_for(grammar, lesson)

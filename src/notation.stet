@@ -58,7 +58,8 @@ fn read_nested_pattern(edit input: Scanner, edit lists: List<NameList>?) -> Patt
 
   core = if read_variable(edit input) is some(name) {
     if edit lists is some(found) and input.eat_token(":") {
-      found.push(NameList { blank: name, names: read_listed_names(edit input) })
+      offset = input.offset()
+      found.push(NameList { offset, blank: name, names: read_listed_names(edit input) })
     }
 
     Core.variable(name)

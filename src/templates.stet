@@ -4,7 +4,11 @@ import ./meanings { Meaning }
 import ./patterns { Core, Pattern }
 
 // The names that are listed after a blank. A repeated blank can have several lists.
-pub data NameList { blank: Text, names: Set<Text> }
+pub data NameList {
+  offset: Size,  // where it's written, which puts lists in order even if they share a line
+  blank: Text,
+  names: Set<Text>,
+}
 
 pub type Template {
   pub readonly pattern: Pattern,
@@ -30,19 +34,6 @@ Template is Shown {
 
 pub fn Template.allows(self, blank: Str, name: Str) -> Bool {
   @lists.all(list => list.blank != blank or list.names.has(name))
-}
-
-// A misspelled name would otherwise lose its questions without a word.
-pub fn Template.complaint_about_lists(self, known: Set<Text>) -> Text? {
-  for list in @lists {
-    for name in list.names {
-      if not known.has(name) {
-        return "{list.blank} lists {name}, which isn't a feature's value, or a word's or rule's concept"
-      }
-    }
-  }
-
-  none
 }
 
 pub fn Template.repeated_blanks(self) -> List<Text> {
