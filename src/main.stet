@@ -17,53 +17,47 @@ import ./worksheets { Question, Worksheet }
 
 // Makes practice sentences from meanings, and reads learners' replies, with one grammar.
 type Command =
-  | make(grammar: cli.File, meaning: Text, Make)  // print every sentence that has a meaning
-  | read(grammar: cli.File, reply: Reply)  // show what a reply means, or what clashed
-  | check(grammar: cli.File, Check)  // look for mistakes in a grammar, and list its answers
-  | practice(grammar: cli.File, Practice)  // ask the exercises, and respond to each reply
-  | worksheet(grammar: cli.File, Print)  // print the exercises, and then their answers
+  // print every sentence that has a meaning
+  | make(grammar: cli.File, meaning: Text, MakeOptions)
+  // show what a reply means, or what clashed
+  | read(grammar: cli.File, reply: Reply)
+  // look for mistakes in a grammar, and list its answers
+  | check(grammar: cli.File, DrawOptions)
+  // ask the exercises, and respond to each reply
+  | practice(grammar: cli.File, LessonOption, DrawOptions, MarkOption)
+  // print the exercises, and then their answers
+  | worksheet(grammar: cli.File, LessonOption, DrawOptions)
 
 Command is cli.Cli
 
-data Make {
+data MakeOptions {
   lesson: Text?,  // use only this lesson and the ones before it
 }
 
-Make is cli.Cli { lesson as "--lesson NAME" }
+MakeOptions is cli.Cli { lesson as "--lesson NAME" }
 
-data Practice {
-  lesson: Text?,             // ask only this lesson's exercises
-  count: Count?,             // keep only this many of each exercise's questions
-  seed: Nat = default_seed,  // decides which are kept
-  mark: Bool,                // end with a mark, and the wrong answers to go over
+data LessonOption {
+  lesson: Text?,  // ask only this lesson's exercises
 }
 
-Practice is cli.Cli {
-  lesson as "--lesson NAME", count as "--count N", seed as "--seed S"
+LessonOption is cli.Cli { lesson as "--lesson NAME" }
+
+data MarkOption {
+  mark: Bool,  // end with a mark, and the wrong answers to go over
 }
 
-data Print {
-  lesson: Text?,             // ask only this lesson's exercises
-  count: Count?,             // keep only this many of each exercise's questions
-  seed: Nat = default_seed,  // decides which are kept
-}
-
-Print is cli.Cli {
-  lesson as "--lesson NAME", count as "--count N", seed as "--seed S"
-}
-
-data Check {
+data DrawOptions {
   count: Count?,             // keep only this many of each exercise's questions
   seed: Nat = default_seed,  // decides which are kept
 }
 
-Check is cli.Cli { count as "--count N", seed as "--seed S" }
+DrawOptions is cli.Cli { count as "--count N", seed as "--seed S" }
 
 type Count = Nat where not it.is_zero(), "must be at least 1"
 
 const default_seed = Nat.from_u64(1)
 
-fn draw_of(count: Count?, seed: Nat) -> Draw? { Draw { count: try count, seed } }
+fn DrawOptions.draw(self) -> Draw? { Draw { count: try @count, seed: @seed } }
 
 type Reply = List<Text> where it.size > 0
 
@@ -149,8 +143,7 @@ fn read_reply(grammar: Grammar, reply: Str) -> u8 {
   if verdict is :understood(_) { 0 } else { 1 }
 }
 
-fn check(grammar: Grammar, options: Check) -> u8 {
-  draw = draw_of(options.count, options.seed)
+fn check(grammar: Grammar, draw: Draw?) -> u8 {
   for sheet in worksheets.for_all_lessons(grammar, draw) { show(sheet.answer_key(grammar)) }
   show(["The grammar passed its checks."])
   0
@@ -169,26 +162,26 @@ fn sheets_to_ask(grammar: Grammar, lesson: Text?, draw: Draw?) -> List<Worksheet
   sheets
 }
 
-fn print_worksheet(grammar: Grammar, options: Print) -> u8 {
-  sheets = sheets_to_ask(grammar, options.lesson, draw_of(options.count, options.seed))
+fn print_worksheet(grammar: Grammar, lesson: Text?, draw: Draw?) -> u8 {
+  sheets = sheets_to_ask(grammar, lesson, draw)
   show(worksheets.printed(sheets))
   0
 }
 
-fn run_practice(grammar: Grammar, options: Practice) -> u8 {
+fn run_practice(grammar: Grammar, lesson: Text?, draw: Draw?, is_marked: Bool) -> u8 {
   // The mark is for all the replies, and is only shown if it was asked for, after everything else.
-  claim if not options.mark { marks.report never called }
-  claim if succeeds and options.mark {
+  claim if not is_marked { marks.report never called }
+  claim if succeeds and is_marked {
     last ask_questions returned asked
       and last show(lines) returned _
       and lines == [""] + marks.report(asked)
   }
 
-  sheets = sheets_to_ask(grammar, options.lesson, draw_of(options.count, options.seed))
+  sheets = sheets_to_ask(grammar, lesson, draw)
   show(["Type a sentence for each exercise. An empty line skips it, and Ctrl-D stops."])
   attempts = ask_questions(grammar, sheets)
   show(["", practice.summary(attempts.map(attempt => attempt.outcome))])
-  if options.mark { show([""] + marks.report(attempts)) }
+  if is_marked { show([""] + marks.report(attempts)) }
   0
 }
 
@@ -236,9 +229,10 @@ fn run(command: Command) -> u8 {
   match command {
     :make(file, meaning, options) => make(load(file), meaning, options.lesson)
     :read(file, reply) => read_reply(load(file), reply.join(" "))
-    :practice(file, options) => run_practice(load(file), options)
-    :worksheet(file, options) => print_worksheet(load(file), options)
-    :check(file, options) => check(load(file), options)
+    :check(file, drawing) => check(load(file), drawing.draw())
+    :practice(file, only, drawing, marking) =>
+      run_practice(load(file), only.lesson, drawing.draw(), marking.mark)
+    :worksheet(file, only, drawing) => print_worksheet(load(file), only.lesson, drawing.draw())
   }
 }
 
