@@ -318,8 +318,8 @@ test "a few dates are made in little memory" {
 test "a worksheet of 20 dates is drawn in little memory" {
   grammar = dates()
   draw = Draw { count: Nat.from_u64(20), seed: Nat.from_u64(1) }
-  sheets = tasks.isolated(limits: little_memory, () => worksheets.for_all_lessons(grammar, draw))
-  expect sheets[0].questions.size == 20
+  sections = tasks.isolated(limits: little_memory, () => worksheets.for_all_lessons(grammar, draw))
+  expect sections[0].questions.size == 20
 }
 
 // "di" joins two things in three ways, and also comes between a sentence's things.

@@ -13,7 +13,7 @@ import ./marks { Attempt }
 import ./notation
 import ./practice { Outcome }
 import ./replies
-import ./worksheets { Question, Worksheet }
+import ./worksheets { Question, Section }
 
 // Makes practice sentences from meanings, and reads learners' replies, with one grammar.
 type Command =
@@ -144,27 +144,27 @@ fn read_reply(grammar: Grammar, reply: Str) -> u8 {
 }
 
 fn check(grammar: Grammar, draw: Draw?) -> u8 {
-  for sheet in worksheets.for_all_lessons(grammar, draw) { show(sheet.answer_key(grammar)) }
+  for section in worksheets.for_all_lessons(grammar, draw) { show(section.check_lines(grammar)) }
   show(["The grammar passed its checks."])
   0
 }
 
-fn sheets_to_ask(grammar: Grammar, lesson: Text?, draw: Draw?) -> List<Worksheet> {
-  sheets = match lesson {
+fn sections_to_ask(grammar: Grammar, lesson: Text?, draw: Draw?) -> List<Section> {
+  sections = match lesson {
     some(name) => worksheets.for_lessons(grammar, [lesson_number(grammar, name)], draw)
     none => worksheets.for_all_lessons(grammar, draw)
   }
 
-  if sheets.all(sheet => sheet.questions.is_empty()) {
+  if sections.all(section => section.questions.is_empty()) {
     fail Failure { message: "there are no exercises to ask" }
   }
 
-  sheets
+  sections
 }
 
 fn print_worksheet(grammar: Grammar, lesson: Text?, draw: Draw?) -> u8 {
-  sheets = sheets_to_ask(grammar, lesson, draw)
-  show(worksheets.printed(sheets))
+  sections = sections_to_ask(grammar, lesson, draw)
+  show(worksheets.worksheet_lines(sections))
   0
 }
 
@@ -177,16 +177,16 @@ fn run_practice(grammar: Grammar, lesson: Text?, draw: Draw?, is_marked: Bool) -
       and lines == [""] + marks.report(asked)
   }
 
-  sheets = sheets_to_ask(grammar, lesson, draw)
+  sections = sections_to_ask(grammar, lesson, draw)
   show(["Type a sentence for each exercise. An empty line skips it, and Ctrl-D stops."])
-  attempts = ask_questions(grammar, sheets)
+  attempts = ask_questions(grammar, sections)
   show(["", practice.summary(attempts.map(attempt => attempt.outcome))])
   if is_marked { show([""] + marks.report(attempts)) }
   0
 }
 
 // Stops early if the input ends.
-fn ask_questions(grammar: Grammar, sheets: [Worksheet]) -> List<Attempt> {
+fn ask_questions(grammar: Grammar, sections: [Section]) -> List<Attempt> {
   // There are as many attempts as responses, and each has the outcome of its own question and
   // reply.
   claim if succeeds { result.size == respond_to.calls.size }
@@ -197,9 +197,9 @@ fn ask_questions(grammar: Grammar, sheets: [Worksheet]) -> List<Attempt> {
   }
 
   var input = io.stdin(), attempts = List<Attempt>()
-  for sheet in sheets {
-    if not sheet.questions.is_empty() { show(["", "Lesson {sheet.lesson}"]) }
-    for question in sheet.questions {
+  for section in sections {
+    if not section.questions.is_empty() { show(["", "Lesson {section.lesson}"]) }
+    for question in section.questions {
       show([""])
       show(practice.ask(question))
       line = input.read_line() else return attempts

@@ -1,4 +1,4 @@
-// A lesson's questions, with the sentences that answer them.
+// Turns exercises into questions and their answers, and lays those out for `worksheet` and `check`.
 import ./derivations { is_taught_sentence }
 import ./draws { Draw }
 import ./fillings { Fillings }
@@ -11,14 +11,15 @@ import ./templates { Filling }
 pub data Question { prompt: Text, meaning: Meaning, answers: List<Text> }
   where not answers.is_empty()
 
-pub data Worksheet { lesson: Text, questions: List<Question> }
+// One lesson's part of a worksheet or a practice.
+pub data Section { lesson: Text, questions: List<Question> }
 
-pub fn for_all_lessons(grammar: Grammar, draw: Draw?) -> List<Worksheet> {
+pub fn for_all_lessons(grammar: Grammar, draw: Draw?) -> List<Section> {
   for_lessons(grammar, List.filled_by(grammar.lessons.size, index => index + 1), draw)
 }
 
 // Answers can be costly, so none is made if any of the lessons' exercises has to be refused.
-pub fn for_lessons(grammar: Grammar, numbers: [Size], draw: Draw?) -> List<Worksheet> {
+pub fn for_lessons(grammar: Grammar, numbers: [Size], draw: Draw?) -> List<Section> {
   for number in numbers {
     lesson = grammar.lessons[number - 1]
     for exercise in lesson.exercises {
@@ -26,9 +27,9 @@ pub fn for_lessons(grammar: Grammar, numbers: [Size], draw: Draw?) -> List<Works
     }
   }
 
-  var sheets = List<Worksheet>()
-  for number in numbers { sheets.push(for_lesson(grammar, number, draw)) }
-  sheets
+  var sections = List<Section>()
+  for number in numbers { sections.push(for_lesson(grammar, number, draw)) }
+  sections
 }
 
 fn no_answer(lesson: Lesson, exercise: Exercise) -> Mistake {
@@ -41,7 +42,7 @@ spec fn without_answers(questions: [Question]) -> [(Text, Meaning)] {
 }
 
 // Fails if an exercise can't be answered from this lesson and the ones before it.
-pub fn for_lesson(grammar: Grammar, number: Size, draw: Draw? = none) -> Worksheet {
+pub fn for_lesson(grammar: Grammar, number: Size, draw: Draw? = none) -> Section {
   // The questions are those of that lesson's exercises, in order.
   claim if succeeds {
     without_answers(result.questions)
@@ -78,7 +79,7 @@ pub fn for_lesson(grammar: Grammar, number: Size, draw: Draw? = none) -> Workshe
     }
   }
 
-  Worksheet { lesson: lesson.name, questions }
+  Section { lesson: lesson.name, questions }
 }
 
 // The prompt and the meaning of each of an exercise's questions.
@@ -107,7 +108,7 @@ fn asked_by(grammar: Grammar, number: Size, position: Size, draw: Draw?) -> List
 }
 
 // Lists the answers for a teacher, along with anything else that a learner could take them to mean.
-pub fn Worksheet.answer_key(self, grammar: Grammar) -> List<Text> {
+pub fn Section.check_lines(self, grammar: Grammar) -> List<Text> {
   var lines: List<Text> = ["Lesson {@lesson}"]
   for question in @questions {
     lines.push("  {question.prompt}")
@@ -123,11 +124,11 @@ pub fn Worksheet.answer_key(self, grammar: Grammar) -> List<Text> {
 }
 
 // Puts the lessons on one sheet, with the questions numbered throughout and the answers at the end.
-pub fn printed(sheets: [Worksheet]) -> List<Text> {
+pub fn worksheet_lines(sections: [Section]) -> List<Text> {
   var lines = List<Text>(), answers = List<Text>()
-  for sheet in sheets {
-    if not sheet.questions.is_empty() { lines.push("Lesson {sheet.lesson}") }
-    for question in sheet.questions {
+  for section in sections {
+    if not section.questions.is_empty() { lines.push("Lesson {section.lesson}") }
+    for question in section.questions {
       number = answers.size + 1
       lines.push("{number}. {question.prompt}")
       answers.push("{number}. {question.answers.join(" / ")}")

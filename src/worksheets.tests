@@ -1,7 +1,7 @@
 import ./grammar_file
 import ./testing/samples
 
-test "an answer key has each lesson's own answers, and their other readings" {
+test "check lists each lesson's own answers, and their other readings" {
   grammar = grammar_file.parse("""
     lesson first
     word "zu" Sentence means hello
@@ -11,8 +11,8 @@ test "an answer key has each lesson's own answers, and their other readings" {
     word "ba" Sentence means goodbye
     exercise "Again." means hello
     """)
-  expect for_lesson(grammar, 1).answer_key(grammar) == ["Lesson first", "  Say hello.", "    zu"]
-  expect for_lesson(grammar, 2).answer_key(grammar)
+  expect for_lesson(grammar, 1).check_lines(grammar) == ["Lesson first", "  Say hello.", "    zu"]
+  expect for_lesson(grammar, 2).check_lines(grammar)
     == ["Lesson second", "  Again.", "    zu", "    ba", "      also reads as goodbye"]
 }
 
@@ -38,7 +38,7 @@ test "every lesson of the demonstration has exercises that it can answer" {
 test "an exercise has a question for each filling that its own lessons can say" {
   exercise = `exercise "{x}, {n}" means sleep(tense=past, who=?x:child|fish(number=?n:one|two))`
   grammar = grammar_file.parse(samples.two_lessons(exercise, exercise))
-  expect for_lesson(grammar, 1).answer_key(grammar)
+  expect for_lesson(grammar, 1).check_lines(grammar)
     == ["Lesson one", "  child, one", "    zu lūmo sel fim"]
   expect for_lesson(grammar, 2).questions.map(question => copy question.prompt)
     == ["child, one", "child, two", "fish, one", "fish, two"]
