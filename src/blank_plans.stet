@@ -22,10 +22,11 @@ type Query { category: Text, targets: Targets, scope: Scope }
 type Scope =
   // It may have any features, and reports them all, so all of its uses share its nodes.
   | unlimited
-  | limited(List<Limit>)  // It's planned for one use, and reports no feature that isn't listed.
+  // It's planned for one use, and reports no feature that isn't listed.
+  | limited(List<Limit>)
 
 // The values that one use allows for one feature. The phrase reports that feature, unless nothing
-// else has to agree with it. Then its targets are handed over, for the phrase to name itself.
+// else has to agree with it. Then the rule hands over the targets that the value has to name.
 type Limit { choice: Choice, handed_over: Targets? }
 
 // A category with more mixes of values than this is planned with limits. A change here can change
